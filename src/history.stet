@@ -1,0 +1,77 @@
+// The record service that every replica runs: a list of requests, and the records that they leave.
+
+pub type ClientId = Size
+
+// A client numbers its requests from 1, and keeps the number when it retries.
+pub data RequestId { client: ClientId, sequence: Size }
+
+pub type Action = get | put(Int) | add(Int)
+pub data Operation { key: Text, action: Action }
+pub data Request { id: RequestId, operation: Operation }
+
+// The record's value after an operation. An add that would overflow changes nothing.
+pub type Outcome = value(Int) | missing | overflow
+
+pub data Entry { request: Request, outcome: Outcome }
+
+pub type History {
+  pub readonly entries: List<Entry> = [],
+  pub readonly records: Map<Text, Int> = Map(),
+  positions: Map<RequestId, Size> = Map(),
+}
+  // No request is in a history twice.
+  claim has_no_repeats(@entries)
+  // The records are what comes of applying each entry once, in order.
+  claim every key: Text { @records.get(key) == value_after(@entries, key) }
+  // Each answer follows from the entries before it.
+  claim every at, entry in @entries {
+    entry.outcome == outcome_after(@entries[..at], entry.request.operation)
+  }
+  claim every at, entry in @entries { @positions.get(entry.request.id) == at }
+  claim every id, at in @positions { at < @entries.size and @entries[at].request.id == id }
+
+pub spec fn has_no_repeats(entries: [Entry]) -> Bool {
+  every i, a in entries {
+    every j, b in entries { i == j or a.request.id != b.request.id }
+  }
+}
+
+spec fn value_after(entries: [Entry], key: Text) -> Int? {
+  last = entries.last() else return none
+  if last.request.operation.key == key and last.outcome is :value(value) { return value }
+  value_after(entries[..entries.size - 1], key)
+}
+
+spec fn outcome_after(entries: [Entry], operation: Operation) -> Outcome {
+  operation.action.outcome(value_after(entries, operation.key))
+}
+
+fn Action.outcome(self, current: Int?) -> Outcome {
+  match self {
+    :get => if current is some(value) { :value(value) } else { :missing }
+    :put(value) => :value(value)
+    :add(amount) => :value(amount.checked_add(current else 0) else return :overflow)
+  }
+}
+
+pub fn History.new() -> History {
+  claim result.entries.is_empty()
+
+  History {}
+}
+
+// Applies the request unless it's here already, and returns its position either way.
+pub fn History.execute(edit self, request: Request) -> Size {
+  claim result < @entries.size and @entries[result].request.id == request.id
+  claim @entries == old @entries
+    or (@entries == old @entries + [@entries[result]] and @entries[result].request == request)
+
+  if @positions.get(request.id) is some(known) { return known }
+
+  position = @entries.size
+  outcome = request.operation.action.outcome(@records.get(request.operation.key))
+  if outcome is :value(value) { @records[request.operation.key] = value }
+  @positions[request.id] = position
+  @entries.push(Entry { request, outcome })
+  position
+}
