@@ -1,0 +1,93 @@
+// The rules that a client follows. It has one request in progress at a time.
+import ./epochs { Epoch, Mode, ReplicaCount, first_epoch }
+import ./history { ClientId, Operation, Request, RequestId }
+import ./messages { Envelope, ToClient, broadcast }
+import ./receipts { Receipt }
+
+pub type Client {
+  id: ClientId,
+  replicas: ReplicaCount,
+  epoch: Epoch = first_epoch,  // This is the latest one that it has heard of.
+  sequence: Size = 0,
+  pub readonly pending: Request? = none,
+  progress: Progress = Progress {},
+}
+
+// How far the pending request has got in the client's current epoch.
+type Progress { tally: Receipt? = none, timeouts: Size = 0, has_conflict: Bool = false }
+
+// How many timeouts it takes before a client complains. One alone may just be a lost message, and
+// in the majority mode a switch can only bring another leader.
+table patience(mode: Mode) -> Int {
+  :direct or :chain => 2
+  :majority         => 3
+}
+
+pub fn Client.new(id: ClientId, replicas: ReplicaCount) -> Client { Client { id, replicas } }
+
+pub fn Client.submit(edit self, take operation: Operation) -> List<Envelope> {
+  require @pending is none
+
+  @sequence += 1
+  @pending = Request { id: RequestId { client: @id, sequence: @sequence }, operation }
+  @send_afresh()
+}
+
+pub fn Client.receive(edit self, message: ToClient) -> List<Envelope> {
+  match message {
+    :receipt(receipt) => @count(receipt)
+    :redirect(epoch) => {
+      if not @epoch.is_before(epoch) { return [] }
+      @epoch = epoch
+      @send_afresh()
+    }
+  }
+}
+
+// Ends the pending request if a quorum has signed for it.
+pub fn Client.take_acknowledgement(edit self) -> Receipt? {
+  if not (try @progress.tally).has_quorum(@replicas) { return none }
+  @pending = none
+  @progress.tally.take()
+}
+
+// A retry goes to every replica, since any of them may know of a later epoch. Complaints go to one
+// replica at a time, so that they seldom start rival switches.
+pub fn Client.time_out(edit self) -> List<Envelope> {
+  request = @pending else return []
+  @progress.timeouts += 1
+  var sent = broadcast(@replicas, :request(@epoch, request))
+  overdue = @progress.timeouts - patience(@epoch.mode)
+  if overdue >= 0 {
+    successor = (@epoch.leader + 1 + overdue) % @replicas
+    sent.push(:to_replica(successor, :complaint(@id, @epoch, :timeout(request.id))))
+  }
+
+  sent
+}
+
+fn Client.send_afresh(edit self) -> List<Envelope> {
+  @progress = Progress {}
+  request = @pending else return []
+  match @epoch.mode {
+    :direct => broadcast(@replicas, :request(@epoch, request))
+    :chain | :majority => [:to_replica(@epoch.leader, :request(@epoch, request))]
+  }
+}
+
+fn Client.count(edit self, receipt: Receipt) -> List<Envelope> {
+  if receipt.entry.request != @pending or receipt.epoch != @epoch { return [] }
+  edit tally = @progress.tally else {
+    @progress.tally = receipt
+    return []
+  }
+
+  if tally.agrees_with(receipt) {
+    tally.add_signers(receipt)
+    return []
+  }
+
+  if @progress.has_conflict { return [] }
+  @progress.has_conflict = true
+  [:to_replica(@epoch.leader, :complaint(@id, @epoch, :contention(receipt.entry.request.id)))]
+}

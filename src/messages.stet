@@ -1,0 +1,36 @@
+// Everything that the nodes say to each other.
+import ./epochs { Epoch, Mode, ReplicaCount, ReplicaId }
+import ./handover { FrozenReply }
+import ./history { ClientId, History, Request, RequestId }
+import ./receipts { Receipt }
+
+// Why a switch is wanted.
+pub type Cause =
+  | contention(RequestId)  // The replicas gave this request different positions or answers.
+  | timeout(RequestId)     // This request went unanswered.
+
+pub type ToReplica =
+  | request(Epoch, Request)
+  | complaint(ClientId, Epoch, Cause)  // Asks the replica to lead a switch out of this epoch.
+  | freeze(Epoch, Cause)               // Asks it to abandon every epoch before this one.
+  | frozen(FrozenReply)
+  | start(Epoch, History)
+
+pub type ToClient =
+  | receipt(Receipt)
+  | redirect(Epoch)  // Every epoch before this one is being abandoned.
+
+pub type Envelope = to_replica(ReplicaId, ToReplica) | to_client(ClientId, ToClient)
+
+pub fn Cause.next_mode(self) -> Mode {
+  match self {
+    :contention(_) => :chain
+    :timeout(_) => :majority
+  }
+}
+
+pub fn broadcast(replicas: ReplicaCount, message: ToReplica) -> List<Envelope> {
+  var envelopes = List<Envelope>()
+  for replica in 0..replicas { envelopes.push(:to_replica(replica, message)) }
+  envelopes
+}
