@@ -75,3 +75,12 @@ pub fn History.execute(edit self, request: Request) -> Size {
   @entries.push(Entry { request, outcome })
   position
 }
+
+// Applies a request that another replica has put next, after the same entries as these.
+pub fn History.replay(edit self, entry: Entry) {
+  claim @entries == old @entries + [entry]
+
+  expected = @entries.size
+  position = @execute(entry.request)
+  if position != expected or @entries[position] != entry { panic("two replicas have diverged") }
+}

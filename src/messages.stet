@@ -11,8 +11,9 @@ pub type Cause =
 
 pub type ToReplica =
   | request(Epoch, Request)
+  | forward(Receipt)  // Asks the replica to sign for a request that the leader has ordered.
   | complaint(ClientId, Epoch, Cause)  // Asks the replica to lead a switch out of this epoch.
-  | freeze(Epoch, Cause)               // Asks it to abandon every epoch before this one.
+  | freeze(Epoch, Cause)  // Asks it to abandon every epoch before this one.
   | frozen(FrozenReply)
   | start(Epoch, History)
 

@@ -1,0 +1,114 @@
+// The rules that a replica follows, in each mode and between them.
+import ./epochs { Epoch, ReplicaCount, ReplicaId, first_epoch }
+import ./handover { FrozenReply }
+import ./history { ClientId, History, Request }
+import ./messages { Cause, Envelope, ToReplica, broadcast }
+import ./receipts { Receipt }
+
+pub type Replica {
+  pub readonly id: ReplicaId,
+  pub readonly replicas: ReplicaCount,
+  pub readonly served: Epoch = first_epoch,    // The history belongs to this epoch.
+  pub readonly promised: Epoch = first_epoch,  // Every epoch before this one is frozen here.
+  pub readonly history: History,
+  pub readonly replies: List<FrozenReply> = [],  // These are for a switch that it's leading.
+}
+
+pub fn Replica.new(id: ReplicaId, replicas: ReplicaCount) -> Replica {
+  Replica { id, replicas, history: History() }
+}
+
+pub fn Replica.receive(edit self, take message: ToReplica) -> List<Envelope> {
+  match take message {
+    :request(epoch, request) => @on_request(epoch, request)
+    :forward(receipt) => @on_forward(receipt)
+    :complaint(client, epoch, cause) => @on_complaint(client, epoch, cause)
+    :freeze(next, _) => @on_freeze(next)
+    :frozen(reply) => @on_frozen(reply)
+    :start(epoch, history) => @on_start(epoch, history)
+  }
+}
+
+pub fn Replica.has_frozen(self, epoch: Epoch) -> Bool { epoch.is_before(@promised) }
+
+fn Replica.on_request(edit self, epoch: Epoch, request: Request) -> List<Envelope> {
+  if @has_frozen(epoch) { return [@redirect(request.id.client)] }
+  if epoch.mode is not :direct and epoch.leader != @id { return [] }
+  if epoch != @served { return [] }
+
+  position = @history.execute(request)
+  @pass_on(Receipt(epoch, position, @history.entries[position], @id))
+}
+
+fn Replica.on_forward(edit self, take receipt: Receipt) -> List<Envelope> {
+  if @has_frozen(receipt.epoch) { return [@redirect(receipt.client())] }
+  if receipt.epoch != @served or receipt.position > @history.entries.size { return [] }
+
+  if receipt.position == @history.entries.size { @history.replay(receipt.entry) }
+  receipt.sign(@id)
+  @pass_on(receipt)
+}
+
+// The modes differ in where a signed receipt goes next. The chain runs from the leader through the
+// replicas in the order of their ids, wrapping around.
+fn Replica.pass_on(self, receipt: Receipt) -> List<Envelope> {
+  leader = receipt.epoch.leader
+  next = (@id + 1) % @replicas
+  reply: List<Envelope> = [:to_client(receipt.client(), :receipt(receipt))]
+  match receipt.epoch.mode {
+    :direct => reply
+    :chain => if next == leader { reply } else { [:to_replica(next, :forward(receipt))] }
+    :majority => if @id == leader { reply + @tell_others(:forward(receipt)) } else { reply }
+  }
+}
+
+fn Replica.on_complaint(edit self, client: ClientId, epoch: Epoch, cause: Cause) -> List<Envelope> {
+  if @has_frozen(epoch) { return [@redirect(client)] }
+  sent = @lead_switch(epoch, cause)
+  sent + [@redirect(client)]
+}
+
+fn Replica.lead_switch(edit self, abandoned: Epoch, cause: Cause) -> List<Envelope> {
+  next = abandoned.next(cause.next_mode(), @id)
+  sent = @on_freeze(next)
+  sent + @tell_others(:freeze(next, cause))
+}
+
+fn Replica.on_freeze(edit self, next: Epoch) -> List<Envelope> {
+  if not @promised.is_before(next) { return [] }
+
+  @promised = next
+  @replies.clear()
+  reply = FrozenReply { replica: @id, next, served: @served, history: @history }
+  [:to_replica(next.leader, :frozen(reply))]
+}
+
+fn Replica.on_frozen(edit self, take reply: FrozenReply) -> List<Envelope> {
+  next = reply.next
+  if next.leader != @id or next != @promised or next == @served { return [] }
+  if @replies.any(earlier => earlier.replica == reply.replica) { return [] }
+
+  @replies.push(reply)
+  chosen = handover.choose(@replies, @replicas) else return []
+  history = @replies[chosen].history
+  sent = @tell_others(:start(next, history))
+  sent + @on_start(next, history)
+}
+
+fn Replica.on_start(edit self, epoch: Epoch, take history: History) -> List<Envelope> {
+  if @has_frozen(epoch) or epoch == @served { return [] }
+
+  @served = epoch
+  @promised = epoch
+  @history = history
+  @replies.clear()
+  []
+}
+
+fn Replica.redirect(self, client: ClientId) -> Envelope { :to_client(client, :redirect(@promised)) }
+
+fn Replica.tell_others(self, message: ToReplica) -> List<Envelope> {
+  var envelopes = broadcast(@replicas, message)
+  _ = envelopes.remove(@id)
+  envelopes
+}

@@ -1,0 +1,72 @@
+import ./samples { chain_epoch, history_of, majority_epoch, receipt_for, request_from }
+
+const crowded = Cause.contention(request_from(0).id)
+
+fn serving(id: ReplicaId, epoch: Epoch, clients: [ClientId]) -> Replica {
+  var replica = Replica(id, 3)
+  _ = replica.receive(:start(epoch, history_of(clients)))
+  replica
+}
+
+test "in the direct mode, any replica answers the client at once" {
+  var replica = Replica(2, 3)
+  expect replica.receive(:request(first_epoch, request_from(7)))
+    == [:to_client(7, :receipt(receipt_for(7, first_epoch, 0, [2])))]
+}
+
+test "in the chain, a request goes from the head to the tail, which answers" {
+  var head = serving(0, chain_epoch, []), tail = serving(2, chain_epoch, [])
+  expect head.receive(:request(chain_epoch, request_from(7)))
+    == [:to_replica(1, :forward(receipt_for(7, chain_epoch, 0, [0])))]
+  expect tail.receive(:request(chain_epoch, request_from(7))) == []
+  expect tail.receive(:forward(receipt_for(7, chain_epoch, 0, [0, 1])))
+    == [:to_client(7, :receipt(receipt_for(7, chain_epoch, 0, [0, 1, 2])))]
+}
+
+test "in the majority mode, the leader votes and asks the others to" {
+  var leader = serving(0, majority_epoch, [])
+  vote = receipt_for(7, majority_epoch, 0, [0])
+  expect leader.receive(:request(majority_epoch, request_from(7))) == [
+    :to_client(7, :receipt(vote)),
+    :to_replica(1, :forward(vote)),
+    :to_replica(2, :forward(vote)),
+  ]
+}
+
+test "a frozen replica redirects work, and signs for none" {
+  var replica = serving(each(0, 1, 2), chain_epoch, [])
+  _ = replica.receive(:freeze(majority_epoch, crowded))
+  redirect = Envelope.to_client(7, :redirect(majority_epoch))
+  expect replica.receive(:request(chain_epoch, request_from(7))) == [redirect]
+  expect replica.receive(:forward(receipt_for(7, chain_epoch, 0, [0]))) == [redirect]
+  expect replica.history.entries.is_empty()
+}
+
+test "a late start doesn't thaw a frozen epoch" {
+  var replica = Replica(1, 3)
+  _ = replica.receive(:freeze(majority_epoch, crowded))
+  _ = replica.receive(:start(chain_epoch, history_of([7])))
+  expect replica.served == first_epoch and replica.has_frozen(chain_epoch)
+}
+
+test "a leader starts its epoch once, when a majority has frozen" {
+  var leader = Replica(0, 3)
+  expect leader.receive(:complaint(7, first_epoch, crowded))
+    .has(:to_replica(2, :freeze(chain_epoch, crowded)))
+
+  own = FrozenReply { replica: 0, next: chain_epoch, served: first_epoch, history: History() }
+  expect leader.receive(:frozen(own)) == [] and leader.receive(:frozen(own)) == []
+
+  start = ToReplica.start(chain_epoch, history_of([7]))
+  expect leader.receive(:frozen(FrozenReply { ..own, replica: 1, history: history_of([7]) }))
+    == [:to_replica(1, start), :to_replica(2, start)]
+  expect leader.receive(:frozen(FrozenReply { ..own, replica: 2, history: history_of([8, 7]) }))
+    == []
+}
+
+test "a request that's retried across a switch keeps its position" {
+  var head = serving(0, chain_epoch, [7, 8])
+  expect head.receive(:request(chain_epoch, request_from(7)))
+    == [:to_replica(1, :forward(receipt_for(7, chain_epoch, 0, [0])))]
+  expect head.history.records.get("stock") == 2
+}
