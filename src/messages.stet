@@ -1,7 +1,7 @@
 // Everything that the nodes say to each other.
 import ./epochs { Epoch, Mode, ReplicaCount, ReplicaId }
 import ./handover { FrozenReply }
-import ./history { ClientId, History, Request, RequestId }
+import ./history { ClientId, Entry, History, Request, RequestId }
 import ./receipts { Receipt }
 
 // Why a switch is wanted.
@@ -16,6 +16,8 @@ pub type ToReplica =
   | freeze(Epoch, Cause)  // Asks it to abandon every epoch before this one.
   | frozen(FrozenReply)
   | start(Epoch, History)
+  | behind(ReplicaId, Epoch, Size?)     // This is its history's size, if it has started the epoch.
+  | catch_up(Epoch, Size, List<Entry>)  // These are the leader's entries from this position on.
 
 pub type ToClient =
   | receipt(Receipt)

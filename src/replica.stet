@@ -1,7 +1,8 @@
 // The rules that a replica follows, in each mode and between them.
+import ./backlog { Backlog, Work }
 import ./epochs { Epoch, ReplicaCount, ReplicaId, first_epoch }
 import ./handover { FrozenReply }
-import ./history { ClientId, History, Request }
+import ./history { ClientId, Entry, History, Request }
 import ./messages { Cause, Envelope, ToReplica, broadcast }
 import ./receipts { Receipt }
 
@@ -12,10 +13,11 @@ pub type Replica {
   pub readonly promised: Epoch = first_epoch,  // Every epoch before this one is frozen here.
   pub readonly history: History,
   pub readonly replies: List<FrozenReply> = [],  // These are for a switch that it's leading.
+  pub readonly backlog: Backlog,
 }
 
 pub fn Replica.new(id: ReplicaId, replicas: ReplicaCount) -> Replica {
-  Replica { id, replicas, history: History() }
+  Replica { id, replicas, history: History(), backlog: Backlog() }
 }
 
 pub fn Replica.receive(edit self, take message: ToReplica) -> List<Envelope> {
@@ -26,6 +28,8 @@ pub fn Replica.receive(edit self, take message: ToReplica) -> List<Envelope> {
     :freeze(next, _) => @on_freeze(next)
     :frozen(reply) => @on_frozen(reply)
     :start(epoch, history) => @on_start(epoch, history)
+    :behind(replica, epoch, size) => @on_behind(replica, epoch, size)
+    :catch_up(epoch, from, entries) => @on_catch_up(epoch, from, entries)
   }
 }
 
@@ -34,7 +38,7 @@ pub fn Replica.has_frozen(self, epoch: Epoch) -> Bool { epoch.is_before(@promise
 fn Replica.on_request(edit self, epoch: Epoch, request: Request) -> List<Envelope> {
   if @has_frozen(epoch) { return [@redirect(request.id.client)] }
   if epoch.mode is not :direct and epoch.leader != @id { return [] }
-  if epoch != @served { return [] }
+  if epoch != @served { return @defer(:request(epoch, request)) }
 
   position = @history.execute(request)
   @pass_on(Receipt(epoch, position, @history.entries[position], @id))
@@ -42,7 +46,9 @@ fn Replica.on_request(edit self, epoch: Epoch, request: Request) -> List<Envelop
 
 fn Replica.on_forward(edit self, take receipt: Receipt) -> List<Envelope> {
   if @has_frozen(receipt.epoch) { return [@redirect(receipt.client())] }
-  if receipt.epoch != @served or receipt.position > @history.entries.size { return [] }
+  if receipt.epoch != @served or receipt.position > @history.entries.size {
+    return @defer(:forward(receipt))
+  }
 
   if receipt.position == @history.entries.size { @history.replay(receipt.entry) }
   receipt.sign(@id)
@@ -102,7 +108,38 @@ fn Replica.on_start(edit self, epoch: Epoch, take history: History) -> List<Enve
   @promised = epoch
   @history = history
   @replies.clear()
-  []
+  @backlog.release(@id)
+}
+
+// Keeps work that the replica isn't ready for, and asks the leader for what's missing.
+fn Replica.defer(edit self, take work: Work) -> List<Envelope> {
+  epoch = work.epoch()
+  has_started = epoch == @served
+  should_ask = match @backlog.hold(work) {
+    :first_round => has_started or epoch != @promised  // Otherwise the start is likely on its way.
+    :new_round => true
+    :same_round => false
+  }
+
+  if not should_ask { return [] }
+  size: Size? = if has_started { @history.entries.size } else { none }
+  [:to_replica(epoch.leader, :behind(@id, epoch, size))]
+}
+
+fn Replica.on_behind(self, replica: ReplicaId, epoch: Epoch, size: Size?) -> List<Envelope> {
+  if epoch != @served or epoch.leader != @id { return [] }
+  from = size else return [:to_replica(replica, :start(epoch, @history))]
+  [:to_replica(replica, :catch_up(epoch, from, @history.entries[from..]))]
+}
+
+fn Replica.on_catch_up(edit self, epoch: Epoch, from: Size, entries: [Entry]) -> List<Envelope> {
+  if @has_frozen(epoch) or epoch != @served { return [] }
+
+  for offset, entry in entries {
+    if from + offset == @history.entries.size { @history.replay(entry) }
+  }
+
+  @backlog.release(@id)
 }
 
 fn Replica.redirect(self, client: ClientId) -> Envelope { :to_client(client, :redirect(@promised)) }

@@ -70,3 +70,31 @@ test "a request that's retried across a switch keeps its position" {
     == [:to_replica(1, :forward(receipt_for(7, chain_epoch, 0, [0])))]
   expect head.history.records.get("stock") == 2
 }
+
+// Delivers a message from one replica to another, and returns what that sends.
+fn Replica.open(edit self, envelope: Envelope) -> List<Envelope> {
+  :to_replica(id, message) = envelope else panic("the message is for a client")
+  expect id == @id
+  @receive(message)
+}
+
+test "a replica that missed some entries, or the start, catches up and then votes" {
+  var leader = serving(0, majority_epoch, [5, 6, 7, 8])
+  var follower = each(serving(1, majority_epoch, [5]), Replica(1, 3))
+  asked = follower.receive(:forward(receipt_for(7, majority_epoch, 2, [0])))
+  expect follower.receive(:forward(receipt_for(8, majority_epoch, 3, [0]))) == []
+
+  released = follower.open(leader.open(asked[0])[0])
+  expect follower.history == leader.history and released.size == 2
+  expect follower.open(released[0])
+    == [:to_client(7, :receipt(receipt_for(7, majority_epoch, 2, [0, 1])))]
+}
+
+test "a frozen replica asks for the start only when a request is retried" {
+  var replica = Replica(1, 3)
+  next = chain_epoch.next(:direct, 0)
+  _ = replica.receive(:freeze(next, crowded))
+  expect replica.receive(:request(next, request_from(7))) == []
+  expect replica.receive(:request(next, request_from(7)))
+    == [:to_replica(0, :behind(1, next, none))]
+}

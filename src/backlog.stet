@@ -1,0 +1,58 @@
+// Work that reached a replica before the history that it builds on.
+import ./epochs { Epoch, ReplicaId }
+import ./history { ClientId, Request }
+import ./messages { Envelope }
+import ./receipts { Receipt }
+
+pub type Work = request(Epoch, Request) | forward(Receipt)
+
+pub type Backlog {
+  pub readonly held: List<Work> = [],
+  round: Set<ClientId> = Set(),  // A round ends when one of these clients has more work.
+}
+
+// Where some work falls among the rounds. A replica asks for what it lacks once in each round,
+// since asking for each piece of work would have a crowd's worth of histories sent to it.
+pub type Turn = first_round | new_round | same_round
+
+pub fn Work.epoch(self) -> Epoch {
+  match self {
+    :request(epoch, _) => epoch
+    :forward(receipt) => receipt.epoch
+  }
+}
+
+fn Work.client(self) -> ClientId {
+  match self {
+    :request(_, request) => request.id.client
+    :forward(receipt) => receipt.client()
+  }
+}
+
+pub fn Backlog.new() -> Backlog { Backlog {} }
+
+pub fn Backlog.hold(edit self, take work: Work) -> Turn {
+  client = work.client()
+  @held.push(work)
+  if @round.has(client) {
+    @round = Set.of([client])
+    return :new_round
+  }
+
+  @round.add(client)
+  if @held.size == 1 { :first_round } else { :same_round }
+}
+
+// Empties the backlog into messages from the replica to itself.
+pub fn Backlog.release(edit self, replica: ReplicaId) -> List<Envelope> {
+  var envelopes = List<Envelope>()
+  for work in @held {
+    match work {
+      :request(epoch, request) => envelopes.push(:to_replica(replica, :request(epoch, request)))
+      :forward(receipt) => envelopes.push(:to_replica(replica, :forward(receipt)))
+    }
+  }
+
+  self = Backlog()
+  envelopes
+}
