@@ -1,0 +1,69 @@
+test "every kind of line is read" {
+  workload = parse("""
+    replicas 5  # a comment
+    seed 9
+    delay 1 4
+
+    at 7 partition r5 bob
+    at 0 ann put stock -3
+    at 1 bob add stock 2 times 4
+    at 2 ann get stock times 3 every 10
+    at 8 heal
+    at 9 crash r1
+    at 10 restart r1
+    at 11 lose 5%
+    """)
+
+  expect workload == Workload {
+    replicas: 5,
+    seed: 9,
+    least_delay: 1,
+    most_delay: 4,
+    clients: Map.of_pairs([("ann", 0), ("bob", 1)]),
+    steps: [
+      (7, :fault(:partition([:replica(4), :client(1)]))),
+      (0, :requests(Batch { client: 0, operation: on_stock(:put(-3)) })),
+      (1, :requests(Batch { client: 1, operation: on_stock(:add(2)), times: 4 })),
+      (2, :requests(Batch { client: 0, operation: on_stock(:get), times: 3, interval: 10 })),
+      (8, :fault(:partition([]))),
+      (9, :fault(:crash(0))),
+      (10, :fault(:restart(0))),
+      (11, :fault(:percent(:lose, 5))),
+    ],
+  }
+}
+
+fn on_stock(action: Action) -> Operation { Operation { key: "stock", action } }
+
+fn problem_in(text: Str) -> Text {
+  _ = parse(text) catch line { return "{line.number}: {line.problem}" }
+  "no problem"
+}
+
+test "a mistake is reported with its line" {
+  expect problem_in("\nreplicas 0") == "2: the number of replicas has to be from 1 to 99, but is 0"
+  expect problem_in("delay 5 4") == "1: the most delay has to be from 5 to 60000, but is 4"
+  expect problem_in("seed -1") == "1: -1 isn't a valid seed"
+  expect problem_in("at 0 crash r3\nreplicas 2") == "2: settings go above the first `at` line"
+  expect problem_in("at 0 crash r4") == "1: expected a replica from r1 to r3, but got r4"
+  expect problem_in("at 0 partition bob") == "1: no client is called bob"
+  expect problem_in("at 0 r9 get x") == "1: a client can't be called r9"
+  expect problem_in("at 0 ann put x y") == "1: expected a 64-bit whole number, but got y"
+  expect problem_in("at 0 lose 101%") == "1: the percentage has to be from 0 to 100, but is 101"
+  expect problem_in("at 1 ann get x times 2 every 1000000000")
+    == "1: the last request would come after 1000000000 ms"
+  expect problem_in("at 0 ann get {Char(u8(27))}") == "1: the line has a control character"
+  expect problem_in("at 0 ann get x every 2").starts_with("1: a request can only end with")
+  expect problem_in("at 0 ann put x").starts_with("1: expected `CLIENT get KEY`")
+  expect problem_in("at 0").starts_with("1: expected `replicas N`")
+}
+
+const vocabulary: List<Text> = [
+  "ann", "get", "add", "times", "every", "partition", "crash", "lose", "r1", "0", "-1",
+  "1000000000", "9223372036854775807",
+]
+
+test "no mix of words makes the parser panic" (picks: List<u8>) {
+  words = picks.map(pick => vocabulary[pick % vocabulary.size]).join(" ")
+  _ = problem_in(each("at 5 ", "at 5 ann get x ", "delay ") + words)
+}
