@@ -1,0 +1,146 @@
+// Runs a workload: keeps the clock, and tells the cluster what happens next.
+import ./cluster { Cluster, Ticket }
+import ./history { ClientId, Operation, RequestId }
+import ./messages { Envelope }
+import ./network { Network }
+import ./workload { Batch, Node, Step, Workload }
+
+// A client gives up on a request after this many timeouts, counted from the workload's last fault.
+const max_timeouts = 200
+
+const longest_backoff = 3_600_000
+
+type Event = step(Step) | arrival(Node, Ticket) | timeout(RequestId)
+type Scheduled { at: Int, order: Int, event: Event }
+
+// What the simulator knows about a client, beyond the protocol's own state.
+type Caller { queue: Deque<Operation> = Deque(), sent_at: Int = 0, timeouts: Int = 0 }
+
+pub data Timing { sent_at: Int, acknowledged_at: Int }
+
+pub type Simulation {
+  pub readonly nodes: Cluster,
+  pub readonly timings: List<Timing> = [],  // There's one for each of `nodes.acknowledged`.
+  pub readonly requests: Int = 0,
+  links: Network,
+  callers: List<Caller>,
+  timeout: Int,
+  last_fault_at: Int = 0,
+  now: Int = 0,
+  agenda: Heap<Scheduled> = Heap(),
+  scheduled: Int = 0,
+}
+
+pub fn run(plan: Workload) -> Simulation {
+  var simulation = Simulation(plan)
+  while simulation.agenda.pop(is_earlier) is some(next) {
+    simulation.now = next.at
+    simulation.handle(next.event)
+  }
+
+  simulation
+}
+
+fn is_earlier(a: Scheduled, b: Scheduled) -> Bool { (a.at, a.order) < (b.at, b.order) }
+
+fn Simulation.new(plan: Workload) -> Simulation {
+  var simulation = Simulation {
+    nodes: Cluster(plan.replicas, plan.clients.size),
+    links: Network(plan),
+    callers: List.filled(plan.clients.size, Caller {}),
+    // This outlasts a trip down the chain, and a round trip for a replica to catch up.
+    timeout: (plan.replicas + 3) * plan.most_delay + 1,
+  }
+
+  for (at, step) in plan.steps {
+    simulation.schedule(at, :step(step))
+    if step is :fault(_) { simulation.last_fault_at = max(simulation.last_fault_at, at) }
+  }
+
+  simulation
+}
+
+fn Simulation.schedule(edit self, at: Int, take event: Event) {
+  @agenda.push(Scheduled { at, order: @scheduled, event }, is_earlier)
+  @scheduled += 1
+}
+
+fn Simulation.handle(edit self, event: Event) {
+  match event {
+    :step(:fault(fault)) => @links.apply(fault)
+    :step(:requests(batch)) => @enqueue(batch)
+    :arrival(from, ticket) => @arrive(from, ticket)
+    :timeout(request) => @time_out(request)
+  }
+}
+
+fn Simulation.enqueue(edit self, batch: Batch) {
+  @requests += 1
+  @callers[batch.client].queue.push_back(batch.operation)
+  @submit_next(batch.client)
+  if batch.times > 1 {
+    @schedule(@now + batch.interval, :step(:requests(Batch { ..batch, times: batch.times - 1 })))
+  }
+}
+
+fn Simulation.submit_next(edit self, id: ClientId) {
+  if @nodes.clients[id].pending is not none { return }
+  operation = @callers[id].queue.pop_front() else return
+  @callers[id].sent_at = @now
+  @callers[id].timeouts = 0
+  @act(:client(id), (edit nodes) => nodes.submit(id, operation))
+  @set_timer(id)
+}
+
+// The longer that a request has waited, the less often it's retried.
+fn Simulation.set_timer(edit self, id: ClientId) {
+  request = @nodes.clients[id].pending else panic("only a pending request has a timer")
+  backoff = min((@now - @callers[id].sent_at) / 8, longest_backoff)
+  @schedule(@now + max(@timeout, backoff), :timeout(request.id))
+}
+
+fn Simulation.time_out(edit self, request: RequestId) {
+  id = request.client
+  if @nodes.clients[id].pending?.id != request { return }
+  if @now > @last_fault_at { @callers[id].timeouts += 1 }
+  if @callers[id].timeouts == max_timeouts { return }
+  @act(:client(id), (edit nodes) => nodes.time_out(id))
+  @set_timer(id)
+}
+
+fn Simulation.arrive(edit self, from: Node, ticket: Ticket) {
+  to = recipient(@nodes.in_flight[ticket])
+  if not @links.connects(from, to) { return @nodes.lose(ticket) }
+
+  @act(to, (edit nodes) => nodes.deliver(ticket))
+  if to is :client(id) and @nodes.acknowledged.size > @timings.size {
+    @timings.push(Timing { sent_at: @callers[id].sent_at, acknowledged_at: @now })
+    @submit_next(id)
+  }
+}
+
+// Lets one node take a step, and puts what it sends on the network.
+fn Simulation.act(edit self, actor: Node, step: fn(edit Cluster)) {
+  first = @nodes.next_ticket
+  step(edit @nodes)
+  end = @nodes.next_ticket
+  for ticket in first..end { @send(actor, ticket) }
+}
+
+fn Simulation.send(edit self, from: Node, ticket: Ticket) {
+  to = recipient(@nodes.in_flight[ticket])
+  times = @links.arrivals(@now, from, to)
+  first = times.first() else return @nodes.lose(ticket)
+  @schedule(first, :arrival(from, ticket))
+  for at in times[1..] {
+    @schedule(at, :arrival(from, @nodes.next_ticket))
+    @nodes.duplicate(ticket)
+  }
+}
+
+fn recipient(envelope: Envelope) -> Node {
+  match envelope {
+    :to_replica(id, _) => :replica(id)
+    :to_client(id, _) => :client(id)
+  }
+}

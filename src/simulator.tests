@@ -1,0 +1,93 @@
+import random
+import ./audit
+import ./epochs { Mode }
+
+fn simulate_text(text: Str) -> Simulation { run(workload.parse(text)) }
+
+// The modes in which requests were acknowledged, in order.
+fn Simulation.modes(self) -> List<Mode> {
+  var modes = @nodes.acknowledged.map(receipt => receipt.epoch.mode)
+  modes.dedup()
+  modes
+}
+
+const crowd = """
+  at 0 ann add x 1 times 20
+  at 0 bob add x 1 times 20
+  at 0 cy add x 1 times 20
+  """
+
+test "a lone client stays in the direct mode, at two delays a request" {
+  done = simulate_text("delay 3 3\nat 10 ann add x 1 times 2")
+  expect done.modes() == [:direct]
+  expect done.timings
+    == [Timing { sent_at: 10, acknowledged_at: 16 }, Timing { sent_at: 16, acknowledged_at: 22 }]
+}
+
+test "a crowd moves to the chain, and no further" (seed: u32) {
+  done = simulate_text("seed {seed}\nreplicas {each(3, 5)}\n{crowd}")
+  expect done.timings.size == 60
+  expect done.nodes.replicas.all(each => each.served.mode is :chain and each.served.number == 1)
+}
+
+test "the crash of any one replica brings the majority mode" {
+  done = simulate_text("{crowd}\nat 150 crash r{each(1, 2, 3)}")
+  expect done.modes().last_items(2) == [:chain, :majority] and done.timings.size == 60
+}
+
+test "without a majority the run ends, with nothing acknowledged" {
+  done = simulate_text("at 0 {each("partition ann r1", "lose 100%")}\nat 0 ann add x 1 times 2")
+  expect done.requests == 2 and done.timings == []
+}
+
+test "a request outlasts the longest outage" {
+  done = simulate_text("at 0 crash r1\nat 0 crash r2\nat 0 ann add x 1\nat 1000000000 restart r1")
+  expect done.modes() == [:majority]
+}
+
+type FewReplicas = Int where 1 <= it <= 7
+
+// Faults strike for three seconds. After that, only a minority of the replicas stays down.
+fn stormy_workload(seed: u32, replicas: FewReplicas) -> Text {
+  var rng = random.new(seed)
+  var text = "seed {seed}\nreplicas {replicas}\ndelay 1 {rng.between(1, 9)}\n"
+  for client in 0..4 {
+    for operation in ["add x 1", "get x", "put y {client}", "add y 2"] {
+      text += "at {rng.below(3000)} c{client} {operation} times 10 every {rng.below(150)}\n"
+    }
+  }
+
+  for _ in 0..6 {
+    replica = "r{rng.between(1, replicas)}"
+    mishap = workload.Mishap.all[rng.below(3)].name
+    (fault, repair) = match rng.below(3) {
+      0 => ("crash {replica}", "restart {replica}")
+      1 => ("partition {replica} r{rng.between(1, replicas)} c{rng.below(4)}", "heal")
+      else => ("{mishap} {rng.below(40)}%", "{mishap} 0%")
+    }
+
+    at = rng.below(2200)
+    text += "at {at} {fault}\nat {at + rng.below(800)} {repair}\n"
+  }
+
+  for _ in 0..(replicas - 1) / 2 { text += "at 3000 crash r{rng.between(1, replicas)}\n" }
+  text
+}
+
+test "after a storm of faults, every request has been answered as one copy would" (
+  seed: u32,
+  replicas: FewReplicas,
+) {
+  done = simulate_text(stormy_workload(seed, replicas))
+  receipts = done.nodes.acknowledged
+  expect receipts.size == 160 and done.nodes.in_flight.is_empty()
+  audit.expect_positions_kept(done.nodes)
+  for each in done.nodes.replicas { audit.expect_single_copy(each.history.entries) }
+  for i, earlier in done.timings {
+    for j, later in done.timings {
+      if earlier.acknowledged_at <= later.sent_at {
+        expect receipts[i].position < receipts[j].position
+      }
+    }
+  }
+}
