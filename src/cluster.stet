@@ -18,9 +18,9 @@ pub type Cluster {
   pub readonly acknowledged: List<Receipt> = [],
 }
 
-pub fn Cluster.new(replicas: ReplicaCount, clients: Size) -> Cluster {
+pub fn Cluster.new(replicas: ReplicaCount, clients: Size, overlap_window: Int) -> Cluster {
   Cluster {
-    replicas: List.filled_by(replicas, id => Replica(id, replicas)),
+    replicas: List.filled_by(replicas, id => Replica(id, replicas, overlap_window)),
     clients: List.filled_by(clients, id => Client(id, replicas)),
   }
 }
@@ -35,11 +35,11 @@ pub fn Cluster.time_out(edit self, id: ClientId) {
   @post(sent)
 }
 
-pub fn Cluster.deliver(edit self, ticket: Ticket) {
+pub fn Cluster.deliver(edit self, ticket: Ticket, now: Int) {
   envelope = @in_flight.swap_remove(ticket) else panic("the message isn't in flight")
   match take envelope {
     :to_replica(id, message) => {
-      sent = @replicas[id].receive(message)
+      sent = @replicas[id].receive(message, now)
       @post(sent)
     }
     :to_client(id, message) => {

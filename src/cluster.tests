@@ -9,7 +9,7 @@ fn Cluster.deliver_all(edit self, down: [Int] = []) {
     if @in_flight[ticket] is :to_replica(id, _) and down.has(id) {
       @lose(ticket)
     } else {
-      @deliver(ticket)
+      @deliver(ticket, now: 0)
     }
   }
 }
@@ -25,13 +25,13 @@ fn Cluster.settle(edit self, down: [Int] = []) {
 fn Cluster.modes(self) -> List<Mode> { @acknowledged.map(receipt => receipt.epoch.mode) }
 
 test "contention brings the chain, and a failure the majority mode" {
-  var nodes = Cluster(3, 2)
+  var nodes = Cluster(3, 2, overlap_window: 0)
   nodes.submit(0, add_one())
   nodes.deliver_all()
 
   nodes.submit(0, add_one())
   nodes.submit(1, add_one())
-  nodes.deliver(nodes.next_ticket - 1)
+  nodes.deliver(nodes.next_ticket - 1, now: 0)
   nodes.deliver_all()
 
   nodes.submit(0, add_one())
@@ -41,7 +41,7 @@ test "contention brings the chain, and a failure the majority mode" {
 }
 
 test "half of the replicas acknowledge nothing" {
-  var nodes = Cluster(4, 1)
+  var nodes = Cluster(4, 1, overlap_window: 0)
   nodes.submit(0, add_one())
   nodes.settle(down: [0, 3])
   expect nodes.acknowledged == []
@@ -52,7 +52,7 @@ type FewReplicas = Int where 1 <= it <= 5
 const actions: List<Action> = [:get, :put(3), :add(1)]
 
 test "the rules hold whatever the network does" (seed: u32, replicas: FewReplicas) {
-  var nodes = Cluster(replicas, 3), rng = random.new(seed)
+  var nodes = Cluster(replicas, 3, overlap_window: 0), rng = random.new(seed)
   var earliest = [0; 3]  // A request has to come after all that were acknowledged before it began.
   for _ in 0..1500 {
     id = rng.below(3)
@@ -66,7 +66,7 @@ test "the rules hold whatever the network does" (seed: u32, replicas: FewReplica
       (none, _) | (_, 0..=2) => nodes.time_out(id)
       (some(ticket), 3..=9) => nodes.lose(ticket)
       (some(ticket), 10..=14) => nodes.duplicate(ticket)
-      (some(ticket), _) => nodes.deliver(ticket)
+      (some(ticket), _) => nodes.deliver(ticket, now: 0)
     }
 
     for receipt in nodes.acknowledged[known..] {

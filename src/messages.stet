@@ -6,8 +6,10 @@ import ./receipts { Receipt }
 
 // Why a switch is wanted.
 pub type Cause =
-  | contention(RequestId)  // The replicas gave this request different positions or answers.
-  | timeout(RequestId)     // This request went unanswered.
+  | contention(RequestId)      // The replicas gave this request different positions or answers.
+  | timeout(RequestId)         // This request went unanswered.
+  | quiet                      // Requests have stopped overlapping.
+  | recovered(is_quiet: Bool)  // Every replica answers again.
 
 pub type ToReplica =
   | request(Epoch, Request)
@@ -18,6 +20,8 @@ pub type ToReplica =
   | start(Epoch, History)
   | behind(ReplicaId, Epoch, Size?)     // This is its history's size, if it has started the epoch.
   | catch_up(Epoch, Size, List<Entry>)  // These are the leader's entries from this position on.
+  | roll_call(Epoch)
+  | present(ReplicaId, Epoch)
 
 pub type ToClient =
   | receipt(Receipt)
@@ -27,7 +31,8 @@ pub type Envelope = to_replica(ReplicaId, ToReplica) | to_client(ClientId, ToCli
 
 pub fn Cause.next_mode(self) -> Mode {
   match self {
-    :contention(_) => :chain
+    :quiet | :recovered(true) => :direct
+    :contention(_) | :recovered(false) => :chain
     :timeout(_) => :majority
   }
 }

@@ -4,6 +4,7 @@ import ./epochs { Epoch, ReplicaCount, ReplicaId, first_epoch }
 import ./handover { FrozenReply }
 import ./history { ClientId, Entry, History, Request }
 import ./messages { Cause, Envelope, ToReplica, broadcast }
+import ./monitor { Monitor }
 import ./receipts { Receipt }
 
 pub type Replica {
@@ -14,15 +15,16 @@ pub type Replica {
   pub readonly history: History,
   pub readonly replies: List<FrozenReply> = [],  // These are for a switch that it's leading.
   pub readonly backlog: Backlog,
+  watcher: Monitor,
 }
 
-pub fn Replica.new(id: ReplicaId, replicas: ReplicaCount) -> Replica {
-  Replica { id, replicas, history: History(), backlog: Backlog() }
+pub fn Replica.new(id: ReplicaId, replicas: ReplicaCount, overlap_window: Int) -> Replica {
+  Replica { id, replicas, history: History(), backlog: Backlog(), watcher: Monitor(overlap_window) }
 }
 
-pub fn Replica.receive(edit self, take message: ToReplica) -> List<Envelope> {
+pub fn Replica.receive(edit self, take message: ToReplica, now: Int) -> List<Envelope> {
   match take message {
-    :request(epoch, request) => @on_request(epoch, request)
+    :request(epoch, request) => @on_request(epoch, request, now)
     :forward(receipt) => @on_forward(receipt)
     :complaint(client, epoch, cause) => @on_complaint(client, epoch, cause)
     :freeze(next, _) => @on_freeze(next)
@@ -30,18 +32,25 @@ pub fn Replica.receive(edit self, take message: ToReplica) -> List<Envelope> {
     :start(epoch, history) => @on_start(epoch, history)
     :behind(replica, epoch, size) => @on_behind(replica, epoch, size)
     :catch_up(epoch, from, entries) => @on_catch_up(epoch, from, entries)
+    :roll_call(epoch) => [:to_replica(epoch.leader, :present(@id, epoch))]
+    :present(replica, epoch) => @on_present(replica, epoch)
   }
 }
 
 pub fn Replica.has_frozen(self, epoch: Epoch) -> Bool { epoch.is_before(@promised) }
 
-fn Replica.on_request(edit self, epoch: Epoch, request: Request) -> List<Envelope> {
+fn Replica.on_request(edit self, epoch: Epoch, request: Request, now: Int) -> List<Envelope> {
   if @has_frozen(epoch) { return [@redirect(request.id.client)] }
   if epoch.mode is not :direct and epoch.leader != @id { return [] }
   if epoch != @served { return @defer(:request(epoch, request)) }
 
+  known = @history.entries.size
   position = @history.execute(request)
-  @pass_on(Receipt(epoch, position, @history.entries[position], @id))
+  sent = @pass_on(Receipt(epoch, position, @history.entries[position], @id))
+  if position < known { return sent }
+
+  @watcher.note_request(request.id.client, now)
+  sent + @seek_quicker_mode()
 }
 
 fn Replica.on_forward(edit self, take receipt: Receipt) -> List<Envelope> {
@@ -72,6 +81,23 @@ fn Replica.on_complaint(edit self, client: ClientId, epoch: Epoch, cause: Cause)
   if @has_frozen(epoch) { return [@redirect(client)] }
   sent = @lead_switch(epoch, cause)
   sent + [@redirect(client)]
+}
+
+fn Replica.seek_quicker_mode(edit self) -> List<Envelope> {
+  match @served.mode {
+    :direct => []
+    :chain => if @watcher.is_quiet() { @lead_switch(@served, :quiet) } else { [] }
+    :majority => if @watcher.begin_roll_call() {
+      broadcast(@replicas, :roll_call(@served))
+    } else {
+      []
+    }
+  }
+}
+
+fn Replica.on_present(edit self, replica: ReplicaId, epoch: Epoch) -> List<Envelope> {
+  if @has_frozen(epoch) or not @watcher.note_present(replica, @replicas) { return [] }
+  @lead_switch(epoch, :recovered(@watcher.is_quiet()))
 }
 
 fn Replica.lead_switch(edit self, abandoned: Epoch, cause: Cause) -> List<Envelope> {
@@ -106,6 +132,7 @@ fn Replica.on_start(edit self, epoch: Epoch, take history: History) -> List<Enve
 
   @served = epoch
   @promised = epoch
+  @watcher.restart(history.entries.size)
   @history = history
   @replies.clear()
   @backlog.release(@id)

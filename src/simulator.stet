@@ -44,12 +44,13 @@ pub fn run(plan: Workload) -> Simulation {
 fn is_earlier(a: Scheduled, b: Scheduled) -> Bool { (a.at, a.order) < (b.at, b.order) }
 
 fn Simulation.new(plan: Workload) -> Simulation {
+  // This outlasts a trip down the chain, and a round trip for a replica to catch up.
+  timeout = (plan.replicas + 3) * plan.most_delay + 1
   var simulation = Simulation {
-    nodes: Cluster(plan.replicas, plan.clients.size),
+    nodes: Cluster(plan.replicas, plan.clients.size, overlap_window: timeout),
     links: Network(plan),
     callers: List.filled(plan.clients.size, Caller {}),
-    // This outlasts a trip down the chain, and a round trip for a replica to catch up.
-    timeout: (plan.replicas + 3) * plan.most_delay + 1,
+    timeout,
   }
 
   for (at, step) in plan.steps {
@@ -112,7 +113,8 @@ fn Simulation.arrive(edit self, from: Node, ticket: Ticket) {
   to = recipient(@nodes.in_flight[ticket])
   if not @links.connects(from, to) { return @nodes.lose(ticket) }
 
-  @act(to, (edit nodes) => nodes.deliver(ticket))
+  now = @now
+  @act(to, (edit nodes) => nodes.deliver(ticket, now))
   if to is :client(id) and @nodes.acknowledged.size > @timings.size {
     @timings.push(Timing { sent_at: @callers[id].sent_at, acknowledged_at: @now })
     @submit_next(id)

@@ -35,6 +35,20 @@ test "the crash of any one replica brings the majority mode" {
   expect done.modes().last_items(2) == [:chain, :majority] and done.timings.size == 60
 }
 
+test "the direct mode returns once requests stop overlapping" {
+  done = simulate_text(
+    "{crowd}\nat 1000 ann get x times 9 every 100\nat 1050 bob get x times 9 every 100"
+  )
+  expect done.modes().last_items(2) == [:chain, :direct]
+}
+
+test "the majority mode lasts until the replica is back" {
+  outage = "at 0 crash r2\nat 0 ann add x 1 times 60 every 20"
+  expect simulate_text(outage).nodes.replicas[0].served.number == 1
+  expect simulate_text("{outage}\nat 500 restart r2").modes() == [:majority, :direct]
+  expect simulate_text("at 0 crash r2\n{crowd}\nat 150 restart r2").modes() == [:majority, :chain]
+}
+
 test "without a majority the run ends, with nothing acknowledged" {
   done = simulate_text("at 0 {each("partition ann r1", "lose 100%")}\nat 0 ann add x 1 times 2")
   expect done.requests == 2 and done.timings == []
