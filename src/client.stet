@@ -7,7 +7,7 @@ import ./receipts { Receipt }
 pub type Client {
   id: ClientId,
   replicas: ReplicaCount,
-  epoch: Epoch = first_epoch,  // This is the latest one that it has heard of.
+  pub readonly epoch: Epoch = first_epoch,  // This is the latest one that it has heard of.
   sequence: Size = 0,
   pub readonly pending: Request? = none,
   progress: Progress = Progress {},

@@ -100,10 +100,11 @@ fn Replica.on_present(edit self, replica: ReplicaId, epoch: Epoch) -> List<Envel
   @lead_switch(epoch, :recovered(@watcher.is_quiet()))
 }
 
+// The freeze goes to this replica too, so that even a lone replica's switch can be observed.
 fn Replica.lead_switch(edit self, abandoned: Epoch, cause: Cause) -> List<Envelope> {
   next = abandoned.next(cause.next_mode(), @id)
   sent = @on_freeze(next)
-  sent + @tell_others(:freeze(next, cause))
+  sent + broadcast(@replicas, :freeze(next, cause))
 }
 
 fn Replica.on_freeze(edit self, next: Epoch) -> List<Envelope> {

@@ -1,6 +1,8 @@
 // Runs a workload: keeps the clock, and tells the cluster what happens next.
 import ./cluster { Cluster, Ticket }
+import ./epochs { ReplicaId }
 import ./history { ClientId, Operation, RequestId }
+import ./ledger { Ledger, Start }
 import ./messages { Envelope }
 import ./network { Network }
 import ./workload { Batch, Node, Step, Workload }
@@ -22,6 +24,7 @@ pub type Simulation {
   pub readonly nodes: Cluster,
   pub readonly timings: List<Timing> = [],  // There's one for each of `nodes.acknowledged`.
   pub readonly requests: Int = 0,
+  pub readonly costs: Ledger,
   links: Network,
   callers: List<Caller>,
   timeout: Int,
@@ -48,6 +51,7 @@ fn Simulation.new(plan: Workload) -> Simulation {
   timeout = (plan.replicas + 3) * plan.most_delay + 1
   var simulation = Simulation {
     nodes: Cluster(plan.replicas, plan.clients.size, overlap_window: timeout),
+    costs: Ledger(),
     links: Network(plan),
     callers: List.filled(plan.clients.size, Caller {}),
     timeout,
@@ -113,9 +117,30 @@ fn Simulation.arrive(edit self, from: Node, ticket: Ticket) {
   to = recipient(@nodes.in_flight[ticket])
   if not @links.connects(from, to) { return @nodes.lose(ticket) }
 
-  now = @now
-  @act(to, (edit nodes) => nodes.deliver(ticket, now))
-  if to is :client(id) and @nodes.acknowledged.size > @timings.size {
+  match to {
+    :replica(id) => @deliver_to_replica(id, ticket)
+    :client(id) => @deliver_to_client(id, ticket)
+  }
+}
+
+fn Simulation.deliver_to_replica(edit self, id: ReplicaId, ticket: Ticket) {
+  (now, served) = (@now, @nodes.replicas[id].served)
+  @act(:replica(id), (edit nodes) => nodes.deliver(ticket, now))
+  replica = @nodes.replicas[id]
+  if replica.served != served and replica.served.leader == id {
+    @costs.note_start(replica.served, Start { at: now, history_size: replica.history.entries.size })
+  }
+}
+
+fn Simulation.deliver_to_client(edit self, id: ClientId, ticket: Ticket) {
+  (now, epoch) = (@now, @nodes.clients[id].epoch)
+  @act(:client(id), (edit nodes) => nodes.deliver(ticket, now))
+  client = @nodes.clients[id]
+  if client.epoch != epoch and client.pending is some(request) {
+    @costs.note_retry(client.epoch, request.id)
+  }
+
+  if @nodes.acknowledged.size > @timings.size {
     @timings.push(Timing { sent_at: @callers[id].sent_at, acknowledged_at: @now })
     @submit_next(id)
   }
@@ -131,6 +156,7 @@ fn Simulation.act(edit self, actor: Node, step: fn(edit Cluster)) {
 
 fn Simulation.send(edit self, from: Node, ticket: Ticket) {
   to = recipient(@nodes.in_flight[ticket])
+  @costs.note_sent(@now, @nodes.in_flight[ticket], is_to_self: from == to)
   times = @links.arrivals(@now, from, to)
   first = times.first() else return @nodes.lose(ticket)
   @schedule(first, :arrival(from, ticket))

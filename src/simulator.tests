@@ -1,6 +1,7 @@
 import random
 import ./audit
-import ./epochs { Mode }
+import ./epochs { Epoch, Mode, first_epoch }
+import ./ledger { Cost, Switch }
 
 fn simulate_text(text: Str) -> Simulation { run(workload.parse(text)) }
 
@@ -59,6 +60,35 @@ test "a request outlasts the longest outage" {
   expect done.modes() == [:majority]
 }
 
+// The timeout is 19 ms, so the complaint leaves at 138. Then come two freezes, a redirect, r1's
+// reply and two starts, and the last three carry both entries.
+test "a switch is charged for its time, its messages and its retries" {
+  done = simulate_text("delay 3 3\nat 0 ann add x 1 times 2 every 100\nat 50 crash r3")
+  second = RequestId { client: 0, sequence: 2 }
+  expect done.costs.switches() == [
+    Switch {
+      from: :direct,
+      to: Epoch { number: 1, mode: :majority, leader: 1 },
+      cause: :timeout(second),
+      began_at: 141,
+      start: Start { at: 147, history_size: 2 },
+      attempts: 1,
+      cost: Cost { messages: 6, entries: 6, retried: Set.of([second]) },
+    },
+  ]
+  expect done.nodes.acknowledged[1].entry.outcome == :value(2)
+}
+
+test "failed attempts are charged to the switch that they lead up to" {
+  outage = "at 0 crash r1\nat 0 crash r2\nat 0 ann add x 1"
+  [stuck] = simulate_text(outage).costs.switches() else panic("expected one switch")
+  expect stuck.start is none and stuck.attempts > 1
+
+  [slow] =
+    simulate_text("{outage}\nat 900 restart r1").costs.switches() else panic("expected one switch")
+  expect slow.attempts > 1 and slow.began_at < 200 and slow.start is some(start) and start.at > 900
+}
+
 type FewReplicas = Int where 1 <= it <= 7
 
 // Faults strike for three seconds. After that, only a minority of the replicas stays down.
@@ -97,6 +127,10 @@ test "after a storm of faults, every request has been answered as one copy would
   expect receipts.size == 160 and done.nodes.in_flight.is_empty()
   audit.expect_positions_kept(done.nodes)
   for each in done.nodes.replicas { audit.expect_single_copy(each.history.entries) }
+  started = done.costs.switches().filter(each => each.start is not none).map(each => each.to)
+  used = receipts.map(each => each.epoch) + done.nodes.replicas.map(each => each.served)
+  expect used.all(epoch => epoch == first_epoch or started.has(epoch))
+
   for i, earlier in done.timings {
     for j, later in done.timings {
       if earlier.acknowledged_at <= later.sent_at {
