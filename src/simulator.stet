@@ -44,6 +44,8 @@ pub fn run(plan: Workload) -> Simulation {
   simulation
 }
 
+pub fn Simulation.is_complete(self) -> Bool { @timings.size == @requests }
+
 fn is_earlier(a: Scheduled, b: Scheduled) -> Bool { (a.at, a.order) < (b.at, b.order) }
 
 fn Simulation.new(plan: Workload) -> Simulation {

@@ -1,0 +1,129 @@
+// Puts a finished simulation into words.
+import unicode
+import ./epochs { Mode }
+import ./handover
+import ./history { Operation, Outcome, RequestId }
+import ./ledger { Switch }
+import ./messages { Cause }
+import ./simulator { Simulation }
+import ./workload { replica_name }
+
+// `names` has each client's name, by its id.
+pub fn render(done: Simulation, names: [Text], lists_requests: Bool) -> Text {
+  var sections = List<Text>()
+  switches = done.costs.switches()
+  for index, switch in switches { sections.push(switch_section(index + 1, switch, names)) }
+  if lists_requests { sections.push(request_table(done, names)) }
+  sections.push(mode_table(done))
+  sections.push(record_table(done))
+
+  completed = switches.count(switch => switch.start is not none)
+  sections.push(
+    "{done.timings.size.with_commas()} of {done.requests.with_noun("request", "requests")} "
+      + "acknowledged, with {completed.with_noun("switch", "switches")}.\n"
+  )
+  if not done.is_complete() {
+    sections.push("A request that wasn't acknowledged may still have changed the records.\n")
+  }
+
+  sections.join("\n")
+}
+
+fn switch_section(number: Int, switch: Switch, names: [Text]) -> Text {
+  (handover, duration) = match switch.start {
+    some(start) => ("{entries(start.history_size)} handed over", "{start.at - switch.began_at} ms")
+    none => ("none agreed, for lack of a majority", "never finished")
+  }
+
+  cost = switch.cost
+  attempts = if switch.attempts > 1 { ", over {switch.attempts} attempts" } else { "" }
+  "Switch {number} at {switch.began_at} ms: {switch.from.name} -> {switch.to.mode.name}, "
+    + "led by {replica_name(switch.to.leader)}\n"
+    + "  cause    {cause_text(switch.cause, names)}\n"
+    + "  history  {handover}\n"
+    + "  cost     {duration}, {cost.messages.with_noun("message", "messages")}, "
+    + "{entries(cost.entries)} shipped, "
+    + "{cost.retried.size.with_noun("request", "requests")} retried{attempts}\n"
+}
+
+fn entries(count: Int) -> Text { count.with_noun("entry", "entries") }
+
+fn cause_text(cause: Cause, names: [Text]) -> Text {
+  match cause {
+    :contention(id) => "contention: the replicas disagreed about {request_name(id, names)}"
+    :timeout(id) => "failure: {request_name(id, names)} timed out"
+    :quiet => "quiet: requests stopped overlapping"
+    :recovered(true) => "recovery: every replica answers, and it's quiet"
+    :recovered(false) => "recovery: every replica answers, but requests overlapped lately"
+  }
+}
+
+fn request_name(id: RequestId, names: [Text]) -> Text { "{names[id.client]}#{id.sequence}" }
+
+fn request_table(done: Simulation, names: [Text]) -> Text {
+  var rows: List<List<Text>> = [
+    ["position", "request", "operation", "answer", "mode", "sent", "acknowledged"],
+  ]
+  receipts = done.nodes.acknowledged
+  for index in List.filled_by(receipts.size, i => i).sorted_by(i => receipts[i].position) {
+    receipt = receipts[index]
+    rows.push([
+      "{receipt.position + 1}",
+      request_name(receipt.entry.request.id, names),
+      operation_text(receipt.entry.request.operation),
+      outcome_text(receipt.entry.outcome),
+      receipt.epoch.mode.name,
+      "{done.timings[index].sent_at} ms",
+      "{done.timings[index].acknowledged_at} ms",
+    ])
+  }
+
+  unicode.format_table(rows, [:right, :left, :left, :right, :left, :right, :right])
+}
+
+fn operation_text(operation: Operation) -> Text {
+  match operation.action {
+    :get => "get {operation.key}"
+    :put(value) => "put {operation.key} {value}"
+    :add(amount) => "add {operation.key} {amount}"
+  }
+}
+
+fn outcome_text(outcome: Outcome) -> Text {
+  match outcome {
+    :value(value) => "{value}"
+    :missing => "missing"
+    :overflow => "overflow"
+  }
+}
+
+fn mode_table(done: Simulation) -> Text {
+  var rows: List<List<Text>> = [["mode", "requests", "messages", "median wait", "longest wait"]]
+  for mode in Mode.all {
+    var waits = List<Int>()
+    for index, timing in done.timings {
+      if done.nodes.acknowledged[index].epoch.mode == mode {
+        waits.push(timing.acknowledged_at - timing.sent_at)
+      }
+    }
+
+    waits.sort()
+    var row: List<Text> = [mode.name, "{waits.size}", "{done.costs.messages_in(mode)}"]
+    if waits.last() is some(longest) { row.append(["{waits[waits.size / 2]} ms", "{longest} ms"]) }
+    rows.push(row)
+  }
+
+  unicode.format_table(rows, [:left, :right, :right, :right, :right])
+}
+
+// These are the records of the freshest history, which has every acknowledged request.
+fn record_table(done: Simulation) -> Text {
+  freshest = done.nodes.replicas.max_by(each => handover.freshness(each.served, each.history))
+    else panic("a cluster has a replica")
+  var rows: List<List<Text>> = [["record", "value"]]
+  for key in freshest.history.records.keys().sorted() {
+    rows.push([key, "{freshest.history.records[key]}"])
+  }
+
+  unicode.format_table(rows, [:left, :right])
+}
