@@ -45,6 +45,14 @@ pub fn Backlog.hold(edit self, take work: Work) -> Turn {
 
 // Empties the backlog into messages from the replica to itself.
 pub fn Backlog.release(edit self, replica: ReplicaId) -> List<Envelope> {
+  claim @held.is_empty()
+  claim every sent in result {
+    sent is :to_replica(_, :request(_, _))
+      or (sent is :to_replica(to, :forward(receipt))
+        and to == replica
+        and (old @held).has(Work.forward(receipt)))
+  }
+
   var envelopes = List<Envelope>()
   for work in @held {
     match work {

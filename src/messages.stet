@@ -38,6 +38,8 @@ pub fn Cause.next_mode(self) -> Mode {
 }
 
 pub fn broadcast(replicas: ReplicaCount, message: ToReplica) -> List<Envelope> {
+  claim every sent in result { sent is :to_replica(_, said) and identical(said, message) }
+
   var envelopes = List<Envelope>()
   for replica in 0..replicas { envelopes.push(:to_replica(replica, message)) }
   envelopes

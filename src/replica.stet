@@ -1,5 +1,6 @@
 // The rules that a replica follows, in each mode and between them.
 import ./backlog { Backlog, Work }
+import ./conduct
 import ./epochs { Epoch, ReplicaCount, ReplicaId, first_epoch }
 import ./handover { FrozenReply }
 import ./history { ClientId, Entry, History, Request }
@@ -17,12 +18,31 @@ pub type Replica {
   pub readonly backlog: Backlog,
   watcher: Monitor,
 }
+  claim not @promised.is_before(@served)
+  claim @replies.all_distinct(reply => reply.replica)
+  claim every reply in @replies { reply.next == @promised }
 
 pub fn Replica.new(id: ReplicaId, replicas: ReplicaCount, overlap_window: Int) -> Replica {
   Replica { id, replicas, history: History(), backlog: Backlog(), watcher: Monitor(overlap_window) }
 }
 
 pub fn Replica.receive(edit self, take message: ToReplica, now: Int) -> List<Envelope> {
+  // A frozen epoch stays frozen, and the replica never sends a client another receipt for it.
+  claim every epoch: Epoch {
+    if (old self).has_frozen(epoch) { @has_frozen(epoch) }
+  }
+
+  claim every sent in result {
+    if sent is :to_client(_, :receipt(receipt)) { not (old self).has_frozen(receipt.epoch) }
+  }
+
+  // A freeze always takes hold.
+  claim if old message is :freeze(next, _) { not @promised.is_before(next) }
+
+  claim conduct.may_become(old self, old message, self)
+  claim conduct.may_keep(old self, old message, self)
+  claim every sent in result { conduct.may_send(old self, old message, self, sent) }
+
   match take message {
     :request(epoch, request) => @on_request(epoch, request, now)
     :forward(receipt) => @on_forward(receipt)
@@ -173,6 +193,8 @@ fn Replica.on_catch_up(edit self, epoch: Epoch, from: Size, entries: [Entry]) ->
 fn Replica.redirect(self, client: ClientId) -> Envelope { :to_client(client, :redirect(@promised)) }
 
 fn Replica.tell_others(self, message: ToReplica) -> List<Envelope> {
+  claim every sent in result { sent is :to_replica(_, said) and identical(said, message) }
+
   var envelopes = broadcast(@replicas, message)
   _ = envelopes.remove(@id)
   envelopes
