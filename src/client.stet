@@ -6,15 +6,19 @@ import ./receipts { Receipt }
 
 pub type Client {
   id: ClientId,
-  replicas: ReplicaCount,
+  pub readonly replicas: ReplicaCount,
   pub readonly epoch: Epoch = first_epoch,  // This is the latest one that it has heard of.
   sequence: Size = 0,
   pub readonly pending: Request? = none,
-  progress: Progress = Progress {},
+  pub readonly progress: Progress = Progress {},
 }
 
 // How far the pending request has got in the client's current epoch.
-type Progress { tally: Receipt? = none, timeouts: Size = 0, has_conflict: Bool = false }
+pub type Progress {
+  pub readonly tally: Receipt? = none,
+  timeouts: Size = 0,
+  has_conflict: Bool = false,
+}
 
 // How many timeouts it takes before a client complains. One alone may just be a lost message, and
 // in the majority mode a switch can only bring another leader.

@@ -66,6 +66,7 @@ pub spec fn may_send(before: Replica, message: ToReplica, after: Replica, sent: 
     :to_client(_, :receipt(receipt)) => may_sign(before, message, after, receipt)
     :to_replica(to, :forward(receipt)) => {
       (may_sign(before, message, after, receipt)
+          and receipt.epoch.mode is not :direct
           and (receipt.epoch.leader == after.id or message is :forward(_)))
         or (to == after.id and before.backlog.held.has(Work.forward(receipt)))
     }
