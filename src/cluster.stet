@@ -1,11 +1,13 @@
 // All of the nodes, and the messages between them. It has no clock: its caller chooses which
 // message is delivered, lost or duplicated next, and can't forge or alter one.
+import ./agreement
 import ./client { Client }
-import ./epochs { ReplicaCount }
+import ./epochs { ReplicaCount, ReplicaId }
 import ./history { ClientId, Operation }
-import ./messages { Envelope }
+import ./messages { Envelope, ToClient, ToReplica }
 import ./receipts { Receipt }
 import ./replica { Replica }
+import ./worlds { World }
 
 // Messages are numbered from 0, in the order that they're sent.
 pub type Ticket = Size
@@ -16,12 +18,32 @@ pub type Cluster {
   pub readonly in_flight: Map<Ticket, Envelope> = Map(),
   pub readonly next_ticket: Ticket = 0,
   pub readonly acknowledged: List<Receipt> = [],
+  world: ProofOnly<World>,
 }
+  // An acknowledged request has the same position and answer at every replica in a later epoch.
+  claim every receipt in @acknowledged {
+    every node in @replicas {
+      if receipt.epoch.is_before(node.served) {
+        node.history.entries.get(receipt.position) == receipt.entry
+      }
+    }
+  }
+  // No position is acknowledged for two requests, and no request in two positions.
+  claim every a in @acknowledged {
+    every b in @acknowledged { agreement.are_consistent(a, b) }
+  }
+  // The rest is what it takes to prove those.
+  claim agreement.is_sound(@world)
+  claim every id, node in @replicas { node.id == id and agreement.describes(@world, node) }
+  claim every node in @clients { agreement.describes_client(@world, node) }
+  claim every _, envelope in @in_flight { agreement.is_true(@world, envelope) }
+  claim every receipt in @acknowledged { agreement.is_acknowledged(@world, receipt) }
 
 pub fn Cluster.new(replicas: ReplicaCount, clients: Size, overlap_window: Int) -> Cluster {
   Cluster {
     replicas: List.filled_by(replicas, id => Replica(id, replicas, overlap_window)),
     clients: List.filled_by(clients, id => Client(id, replicas)),
+    world: proof_only(World(replicas)),
   }
 }
 
@@ -38,15 +60,8 @@ pub fn Cluster.time_out(edit self, id: ClientId) {
 pub fn Cluster.deliver(edit self, ticket: Ticket, now: Int) {
   envelope = @in_flight.swap_remove(ticket) else panic("the message isn't in flight")
   match take envelope {
-    :to_replica(id, message) => {
-      sent = @replicas[id].receive(message, now)
-      @post(sent)
-    }
-    :to_client(id, message) => {
-      sent = @clients[id].receive(message)
-      @post(sent)
-      if @clients[id].take_acknowledgement() is some(receipt) { @acknowledged.push(receipt) }
-    }
+    :to_replica(id, message) => @deliver_to_replica(id, message, now)
+    :to_client(id, message) => @deliver_to_client(id, message)
   }
 }
 
@@ -54,7 +69,53 @@ pub fn Cluster.lose(edit self, ticket: Ticket) { _ = @in_flight.swap_remove(tick
 
 pub fn Cluster.duplicate(edit self, ticket: Ticket) { @post([@in_flight[ticket]]) }
 
+fn Cluster.deliver_to_replica(edit self, id: ReplicaId, take message: ToReplica, now: Int) {
+  proved require agreement.is_true_message(@world, message)
+
+  spec earlier = @world
+  sent = @replicas[id].receive(message, now)
+  spec before = (old @replicas)[id]
+  spec after = @replicas[id]
+  @world = proof_only(agreement.recording(earlier, after))
+
+  proof agreement.step_is_sound(earlier, before, old message, after, @world)
+  proof agreement.truths_last(earlier, @world)
+  prove every envelope in sent { agreement.is_true(@world, envelope) } by {
+    agreement.sends_the_truth(earlier, before, old message, after, @world, envelope)
+  }
+
+  prove every _, envelope in @in_flight { agreement.is_true(@world, envelope) } by {
+    agreement.stays_true(earlier, @world, envelope)
+  }
+
+  prove every other, node in @replicas {
+    if other != id { agreement.describes(@world, node) }
+  } by {
+    agreement.bystander_is_described(earlier, after, @world, node)
+  }
+
+  prove every receipt in @acknowledged { @world.is_possible(receipt) }
+
+  @post(sent)
+}
+
+fn Cluster.deliver_to_client(edit self, id: ClientId, message: ToClient) {
+  proved require agreement.is_true(@world, :to_client(id, message))
+
+  sent = @clients[id].receive(message)
+  @post(sent)
+  receipt = @clients[id].take_acknowledgement() else return
+  prove agreement.is_acknowledged(@world, receipt) and @world.is_possible(receipt)
+  prove every other in @acknowledged { agreement.are_consistent(other, receipt) } by {
+    agreement.acknowledgements_agree(@world, other, receipt)
+  }
+
+  @acknowledged.push(receipt)
+}
+
 fn Cluster.post(edit self, take envelopes: List<Envelope>) {
+  proved require every envelope in envelopes { agreement.is_true(@world, envelope) }
+
   for envelope in take envelopes {
     @in_flight[@next_ticket] = envelope
     @next_ticket += 1

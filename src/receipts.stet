@@ -30,6 +30,8 @@ pub fn Receipt.sign(edit self, signer: ReplicaId) { @signers.push_unique(signer)
 
 pub fn Receipt.add_signers(edit self, other: Receipt) {
   require @agrees_with(other)
+  claim @agrees_with(other)
+  claim every signer in @signers { (old @signers).has(signer) or other.signers.has(signer) }
 
   for signer in other.signers { @sign(signer) }
 }
