@@ -162,19 +162,12 @@ pub proof fn truths_last(world: World, later: World) {
 
   claim every reply: FrozenReply {
     if world.is_true_reply(reply) { later.is_true_reply(reply) }
-  } by {
-    stays_safe(world, later, reply.served, reply.history.entries)
   }
 }
 
 pub proof fn stays_true(world: World, later: World, envelope: Envelope) {
   require world.leads_to(later), is_true(world, envelope)
   claim is_true(later, envelope)
-
-  truths_last(world, later)
-  if envelope is :to_replica(_, :start(epoch, start)) {
-    stays_safe(world, later, epoch, start.entries)
-  }
 }
 
 pub proof fn bystander_is_described(
@@ -188,7 +181,6 @@ pub proof fn bystander_is_described(
   claim describes(later, bystander)
 
   truths_last(world, later)
-  stays_safe(world, later, bystander.served, bystander.history.entries)
 }
 
 // Two acknowledgements are of the same entry in the same position, or share neither.
@@ -206,9 +198,4 @@ pub proof fn acknowledgements_agree(world: World, a: Receipt, b: Receipt) {
 
   // One replica signed both, and its history in the later of their epochs has both.
   quorums_overlap(a.signers, b.signers, world.replicas)
-  prove world.is_possible(a) and world.is_possible(b)
-  if b.signers.first_where(id => a.signers.has(id)) is some(id) {
-    entries = world.history(id, if a.epoch.is_before(b.epoch) { b.epoch } else { a.epoch })
-    prove honors(entries, a) and honors(entries, b) and has_no_repeats(entries)
-  }
 }

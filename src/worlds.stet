@@ -95,6 +95,7 @@ pub proof fn stays_safe(world: World, later: World, epoch: Epoch, entries: [Entr
   require world.leads_to(later), world.is_safe(epoch, entries)
   claim later.is_safe(epoch, entries)
 
+  // No receipt becomes possible, since a frozen history never grows.
   prove every receipt: Receipt {
     if later.is_possible(receipt) { world.is_possible(receipt) }
   }
@@ -132,13 +133,16 @@ proof fn fresher_reply_honors(
   require handover.is_freshest(best, [witness])
   claim honors(best.history.entries, receipt)
 
+  // So the best reply is from that epoch, or from a later one and therefore safe already.
   prove honors(world.history(witness.replica, receipt.epoch), receipt)
   prove not witness.served.is_before(receipt.epoch)
 
   if best.served == receipt.epoch {
     if receipt.epoch.mode is :direct {
+      // Every replica signed, so the best one did.
       quorums_overlap(receipt.signers, [best.replica], world.replicas)
     } else {
+      // Both histories are prefixes of the leader's, and the best is at least as long.
       prove honors(world.history(receipt.epoch.leader, receipt.epoch), receipt)
     }
   }
