@@ -5,11 +5,26 @@ SPEC.md is silent on these, so each has a decision that the owner may want to ch
 - **Can a replica lie, or lose its disk?** No. A crashed replica hears nothing until it restarts, and then has all that it had before.
 - **Does the service ever go back to a quicker mode?** Yes, since it's only "sometimes" crowded or missing a node. It leaves the chain when requests stop overlapping, and the majority mode when every replica answers again.
 - **May a request that was never acknowledged take effect?** Yes, at most once. A client that gives up can't tell whether it did.
+- **Does a client wait for ever?** No, so that every run ends. It gives up at the 200th timeout of one request after the workload's last fault line, and doesn't send its remaining requests. Lasting heavy loss, such as 60%, can bring that about even with every replica up.
+- **Are there checkpoints?** No. A switch ships whole histories, so its cost grows with the run.
 
 ## Rules that must always hold
 1. A request that was acknowledged in one mode is in the same position, with the same answer, in every later mode.
 2. Once a replica has frozen a mode, it never acknowledges new work in it.
 3. A request takes effect only once, however often it's retried, even across a switch.
 4. The answers are those that a single copy of the records would give, and nobody reads a value that's older than a write they could have known of.
-5. Every request is acknowledged in the end, if its client can reach a majority of the replicas.
+5. Every request is acknowledged in the end, if the network settles with its client in reach of a majority of the replicas.
 6. Every switch is reported, with its cause and its cost.
+
+## Other rules
+- A client's timeout is (replicas + 3) × the longest delay + 1 ms. Once a request is old, it's an eighth of the request's age, up to an hour.
+- A client complains at its second timeout in an epoch, or its third in the majority mode. It asks the replica after the leader to lead the switch, and the next one at each further timeout.
+- Two clients' requests overlap if they reach the leader less than one timeout apart.
+- The chain gives way to the direct mode after a run of requests that don't overlap. That's 8, or a sixteenth of the history that the epoch inherited if that's more.
+- A majority leader calls the roll after each such number of requests. If every replica answers, it moves to the direct mode if that many in a row didn't overlap, and otherwise to the chain.
+- An idle service starts no switch.
+- Of two rival switches with the same number, majority beats chain and chain beats direct, and then the higher leader wins.
+- Lines for the same millisecond happen in the file's order, before any message that arrives then and any repeat by `times`.
+- A new partition replaces the last. A message is lost if its link is cut, or its recipient is down, when it's sent or when it arrives.
+- A node's messages to itself are instant, aren't counted, and are lost only if it crashes.
+- The records in the report are those of the longest history in the latest epoch.
