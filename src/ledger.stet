@@ -80,8 +80,15 @@ pub fn Ledger.note_retry(edit self, epoch: Epoch, request: RequestId) {
 // The messages that were sent in a mode, apart from those of switches.
 pub fn Ledger.messages_in(self, mode: Mode) -> Int { @traffic.get(mode) else 0 }
 
+// The switch's leader, cause and times are all this one attempt's.
+spec fn shows(switch: Switch, attempt: Attempt) -> Bool {
+  switch.to == attempt.epoch and switch.cause == attempt.cause and switch.began_at == attempt.began_at and switch.start == attempt.start
+}
+
 // The switches are in the order of their epochs, which is how histories were handed on.
 pub fn Ledger.switches(self) -> List<Switch> {
+  claim every switch in result { any attempt in @attempts.values() { shows(switch, attempt) } }
+
   var switches = List<Switch>(), from = first_epoch.mode, run = List<Attempt>()
   for attempt in @attempts.values().sorted_by(each => each.epoch.rank()) {
     run.push(attempt)

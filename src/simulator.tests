@@ -2,6 +2,7 @@ import random
 import ./audit
 import ./epochs { Epoch, Mode, first_epoch }
 import ./ledger { Cost, Switch }
+import ./report
 
 fn simulate_text(text: Str) -> Simulation { run(workload.parse(text)) }
 
@@ -138,4 +139,105 @@ test "after a storm of faults, every request has been answered as one copy would
       }
     }
   }
+}
+
+// Clients are cut off with a few replicas each, so rival attempts abound. A fault may be for good.
+fn divided_workload(seed: u32, replicas: FewReplicas) -> Workload {
+  var rng = random.new(seed)
+  var text = "seed {seed}\nreplicas {replicas}\ndelay 1 {rng.between(1, 9)}\n"
+  text += "at 0 stall {rng.below(2) * rng.below(40)}%\n"
+  for client in 0..3 {
+    text += "at {rng.below(1000)} c{client} add x 1 times {rng.between(1, 12)} every {rng.below(300)}\n"
+    cut_off = List.filled_by(rng.between(1, 3), _ => "r{rng.between(1, replicas)}")
+    (fault, repair) = match rng.below(4) {
+      0 => ("crash {cut_off[0]}", "restart {cut_off[0]}")
+      else => ("partition c{client} {cut_off.join(" ")}", "heal")
+    }
+
+    at = rng.below(1000)
+    text += "at {at} {fault}\n"
+    if rng.below(4) > 0 { text += "at {at + rng.below(3000)} {repair}\n" }
+  }
+
+  workload.parse(text)
+}
+
+// When things happened, as seen in the nodes themselves and not in the ledger.
+type Timeline {
+  sent: Map<Text, Int> = Map(),  // The requests go by their names in the report.
+  first_frozen: Map<Epoch, Int> = Map(),
+  started: Map<Epoch, Int> = Map(),
+}
+
+fn watch(plan: Workload) -> Timeline {
+  var simulation = Simulation(plan), seen = Timeline {}
+  while simulation.agenda.pop(is_earlier) is some(next) {
+    simulation.now = next.at
+    simulation.handle(next.event)
+    for name, id in plan.clients {
+      request = simulation.nodes.clients[id].pending else continue
+      _ = seen.sent.get_or_insert("{name}#{request.id.sequence}", next.at)
+    }
+
+    for replica in simulation.nodes.replicas {
+      if replica.promised != first_epoch {
+        _ = seen.first_frozen.get_or_insert(replica.promised, next.at)
+      }
+
+      if replica.served != first_epoch { _ = seen.started.get_or_insert(replica.served, next.at) }
+    }
+  }
+
+  seen
+}
+
+// A switch as a reader of the report sees it.
+type Listing { at: Int, ended_at: Int?, leader: Text, blamed: Text?, cost: Text }
+
+fn listed_switches(plan: Workload) -> List<Listing> {
+  printed = report.render(run(plan), plan.clients.keys(), lists_requests: false)
+  printed.split_text("\n\n").filter(section => section.starts_with("Switch")).map(section => {
+    [title, cause, _, cost] = section.lines() else panic("a switch has four lines")
+    ["Switch", _, "at", time, "ms:", _, "->", _, "led", "by", leader] =
+      title.words().list() else panic("a switch has a time and a leader")
+    at = time.to_int() else panic("the time is a number")
+    duration = cost.words().list()[1].to_int()
+    blamed = cause.words().first_where(word => word.has('#'))
+    Listing { at, ended_at: duration.map(ms => at + ms), leader, blamed, cost }
+  })
+}
+
+test "no switch is dated before its cause, or listed before one that was already over" (
+  seed: u32,
+  replicas: FewReplicas,
+) {
+  plan = each(divided_workload(seed, replicas), workload.parse(stormy_workload(seed, replicas)))
+  sent = watch(plan).sent
+  listed = listed_switches(plan)
+  for index, switch in listed {
+    if switch.blamed is some(request) { expect sent[request] <= switch.at }
+    if switch.ended_at is some(end) { expect listed[..index].all(above => above.at < end) }
+  }
+}
+
+test "a switch's times are those at which the replicas froze and started" (
+  seed: u32,
+  replicas: FewReplicas,
+) {
+  plan = each(divided_workload(seed, replicas), workload.parse(stormy_workload(seed, replicas)))
+  seen = watch(plan)
+  var left = seen.first_frozen.keys().sorted_by(epoch => epoch.rank())
+  for switch in listed_switches(plan) {
+    shown = left.find_where(epoch => seen.started.has(epoch)) else left.size - 1
+    expect switch.leader == "r{left[shown].leader + 1}"
+    expect switch.at == seen.first_frozen[left[shown]]
+    expect switch.ended_at == seen.started.get(left[shown])
+
+    freezes = left[..shown + 1].map(epoch => seen.first_frozen[epoch]).sorted()
+    several = ", over {freezes.size} attempts, the first at {freezes[0]} ms"
+    expect switch.cost.ends_with(if freezes.size > 1 { "retried{several}" } else { "retried" })
+    left.remove_range(0, shown + 1)
+  }
+
+  expect left.is_empty()
 }
