@@ -11,8 +11,8 @@ pub data Cost {
 
 pub data Start { at: Int, history_size: Int }
 
-// One switch, with the failed attempts that led up to it. Its epoch and cause are the last
-// attempt's.
+// One switch, with the failed attempts that led up to it. Its epoch, cause and times are those of
+// the attempt with the latest epoch, and its cost is that of them all.
 pub data Switch {
   from: Mode,
   to: Epoch,
@@ -20,6 +20,7 @@ pub data Switch {
   began_at: Int,
   start: Start?,  // This is none if the run ended first.
   attempts: Int,
+  first_began_at: Int,  // This is the earliest freeze of any of the attempts.
   cost: Cost,
 }
 
@@ -82,12 +83,17 @@ pub fn Ledger.messages_in(self, mode: Mode) -> Int { @traffic.get(mode) else 0 }
 
 // The switch's leader, cause and times are all this one attempt's.
 spec fn shows(switch: Switch, attempt: Attempt) -> Bool {
-  switch.to == attempt.epoch and switch.cause == attempt.cause and switch.began_at == attempt.began_at and switch.start == attempt.start
+  switch.to == attempt.epoch
+    and switch.cause == attempt.cause
+    and switch.began_at == attempt.began_at
+    and switch.start == attempt.start
 }
 
 // The switches are in the order of their epochs, which is how histories were handed on.
 pub fn Ledger.switches(self) -> List<Switch> {
-  claim every switch in result { any attempt in @attempts.values() { shows(switch, attempt) } }
+  claim every switch in result {
+    any attempt in @attempts.values() { shows(switch, attempt) }
+  }
 
   var switches = List<Switch>(), from = first_epoch.mode, run = List<Attempt>()
   for attempt in @attempts.values().sorted_by(each => each.epoch.rank()) {
@@ -104,9 +110,9 @@ pub fn Ledger.switches(self) -> List<Switch> {
 
 fn combine(from: Mode, attempts: [Attempt]) -> Switch {
   last = attempts[attempts.size - 1]
-  var cost = Cost {}, began_at = last.began_at
+  var cost = Cost {}, first_began_at = last.began_at
   for attempt in attempts {
-    began_at = min(began_at, attempt.began_at)
+    first_began_at = min(first_began_at, attempt.began_at)
     cost.messages += attempt.cost.messages
     cost.entries += attempt.cost.entries
     cost.retried.add_all(attempt.cost.retried)
@@ -116,9 +122,10 @@ fn combine(from: Mode, attempts: [Attempt]) -> Switch {
     from,
     to: last.epoch,
     cause: last.cause,
-    began_at,
+    began_at: last.began_at,
     start: last.start,
     attempts: attempts.size,
+    first_began_at,
     cost,
   }
 }

@@ -36,7 +36,12 @@ fn switch_section(number: Int, switch: Switch, names: [Text]) -> Text {
   }
 
   cost = switch.cost
-  attempts = if switch.attempts > 1 { ", over {switch.attempts} attempts" } else { "" }
+  attempts = if switch.attempts > 1 {
+    ", over {switch.attempts} attempts, the first at {switch.first_began_at} ms"
+  } else {
+    ""
+  }
+
   "Switch {number} at {switch.began_at} ms: {switch.from.name} -> {switch.to.mode.name}, "
     + "led by {replica_name(switch.to.leader)}\n"
     + "  cause    {cause_text(switch.cause, names)}\n"

@@ -74,6 +74,7 @@ test "a switch is charged for its time, its messages and its retries" {
       began_at: 141,
       start: Start { at: 147, history_size: 2 },
       attempts: 1,
+      first_began_at: 141,
       cost: Cost { messages: 6, entries: 6, retried: Set.of([second]) },
     },
   ]
@@ -87,7 +88,8 @@ test "failed attempts are charged to the switch that they lead up to" {
 
   [slow] =
     simulate_text("{outage}\nat 900 restart r1").costs.switches() else panic("expected one switch")
-  expect slow.attempts > 1 and slow.began_at < 200 and slow.start is some(start) and start.at > 900
+  expect slow.attempts > 1 and slow.first_began_at < 200
+  expect slow.start is some(start) and 900 < slow.began_at < start.at
 }
 
 type FewReplicas = Int where 1 <= it <= 7
