@@ -95,8 +95,22 @@ pub fn Ledger.switches(self) -> List<Switch> {
     any attempt in @attempts.values() { shows(switch, attempt) }
   }
 
+  // No attempt that started its mode is left out.
+  claim every attempt in @attempts.values() {
+    if attempt.start is not none {
+      any switch in result { shows(switch, attempt) }
+    }
+  }
+
   var switches = List<Switch>(), from = first_epoch.mode, run = List<Attempt>()
-  for attempt in @attempts.values().sorted_by(each => each.epoch.rank()) {
+  ranked = @attempts.values().sorted_by(each => each.epoch.rank())
+  for at, attempt in ranked {
+    invariant every earlier in ranked[..at] {
+      if earlier.start is not none {
+        any switch in switches { shows(switch, earlier) }
+      }
+    }
+
     run.push(attempt)
     if attempt.start is none { continue }
     switches.push(combine(from, run))
