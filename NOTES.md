@@ -15,6 +15,8 @@ SPEC.md is silent on these, so each has a decision that the owner may want to ch
 4. The answers are those that a single copy of the records would give, and nobody reads a value that's older than a write they could have known of.
 5. Every request is acknowledged in the end, if the network settles with its client in reach of a majority of the replicas.
 6. Every switch is reported, with its cause and its cost.
+7. No switch is dated before the request named in its cause was sent.
+8. No finished switch is listed after one that began only when it was already over.
 
 ## Other rules
 - A client's timeout is (replicas + 3) × the longest delay + 1 ms. Once a request is old, it's an eighth of the request's age, up to an hour.
@@ -23,7 +25,7 @@ SPEC.md is silent on these, so each has a decision that the owner may want to ch
 - The chain gives way to the direct mode after a run of requests that don't overlap. That's 8, or a sixteenth of the history that the epoch inherited if that's more.
 - A majority leader calls the roll after each such number of requests. If every replica answers, it moves to the direct mode if that many in a row didn't overlap, and otherwise to the chain.
 - An idle service starts no switch.
-- Of two rival switches with the same number, majority beats chain and chain beats direct, and then the higher leader wins.
+- Of two rival switches, the one with the higher epoch number wins. With the same number, majority beats chain and chain beats direct, and then the higher leader wins.
 - Lines for the same millisecond happen in the file's order, before any message that arrives then and any repeat by `times`.
 - A new partition replaces the last. A message is lost if its link is cut, or its recipient is down, when it's sent or when it arrives.
 - A node's messages to itself are instant, aren't counted, and are lost only if it crashes.

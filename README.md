@@ -24,7 +24,13 @@ The first report begins:
       history  9 entries handed over
       cost     6 ms, 9 messages, 36 entries shipped, 3 requests retried
 
-A switch's cost is the time from its first freeze until its leader starts the new mode; its freezes, replies, starts and redirects; the entries of history that those carried; and the requests that had to be sent again in the new mode. Attempts that failed are charged to the next switch. The report ends with each mode's requests, other messages and waits, and the final records. `--requests` lists each acknowledged request with its position and answer. The same workload and seed always give the same run.
+A switch may take several attempts. Its time, leader and cause all belong to the one that started the new mode, and the time is that of the attempt's first freeze. A switch that says `never finished` shows the attempt that would have won over the others.
+
+A switch's cost is the time from that freeze until its leader starts the new mode; its freezes, replies, starts and redirects; the entries of history that those carried; and the requests that had to be sent again in the new mode. Attempts that failed count in the next switch's messages, entries and retries, but not in its milliseconds. Its cost then ends like `, over 2 attempts, the first at 41 ms`, giving the earliest freeze among them all.
+
+Switches are listed in the order in which histories were handed on. So two rivals that were under way at once may show their times out of order. A switch that never finished is listed last, however early it began.
+
+The report ends with each mode's requests, other messages and waits, and the final records. `--requests` lists each acknowledged request with its position and answer. The same workload and seed always give the same run.
 
 It exits with 0 if every request was acknowledged, 1 if some weren't, 2 for a bad workload or option, and 3 if output was lost.
 
@@ -52,11 +58,14 @@ These hold for the code that the simulator runs, with 1 to 99 replicas and any n
 - A replica that's told to freeze an epoch does so for good. It never adds to that epoch's history or signs for a request in it again (`Replica.receive`). What it signed earlier may still reach a client afterward.
 - No history has a request twice, and its records and answers are those of applying its requests once each, in order (`History`).
 
+Of the attempts that were recorded, each one that started its mode becomes a switch, and a switch's leader, cause, time and end all come from one attempt (`Ledger.switches`). Recording the attempts and printing the switches are only tested.
+
 ## What's only tested
 
 - That requests are acknowledged at all, once the network settles with a majority in reach.
 - That a request is ordered after all those acknowledged before it was sent, and that a client is answered for the request that it made.
 - The arithmetic of get, put and add.
+- That no switch is dated before the request named in its cause was sent, and that no finished switch is listed after one that began only when it was already over.
 - Which mode is chosen and when, the workload format, the simulated network, and the report with its causes and costs.
 
 One thing is checked at run time: a replica that applies the leader's entry gets the leader's answer. If it didn't, the program would stop. Nothing proves that the program never panics.

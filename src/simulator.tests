@@ -243,3 +243,12 @@ test "a switch's times are those at which the replicas froze and started" (
 
   expect left.is_empty()
 }
+
+test "rivals stay in the order of their handovers, even if their times are out of order" {
+  stalled = listed_switches(workload.parse("seed 605\nat 0 stall 40%\nat 0 ann add x 1"))
+  expect stalled.map(switch => (switch.at, switch.ended_at)) == [(113, 120), (100, 158)]
+
+  lost_leader = "delay 3 3\nat 0 partition bob r3\nat 0 bob get x\nat 100 crash r3"
+  abandoned = listed_switches(workload.parse("{lost_leader}\nat 500 ann add x 1"))
+  expect abandoned.map(switch => (switch.at, switch.ended_at)) == [(541, 547), (60, none)]
+}
