@@ -133,8 +133,10 @@ proof fn fresher_reply_honors(
   require handover.is_freshest(best, [witness])
   claim honors(best.history.entries, receipt)
 
-  // So the best reply is from that epoch, or from a later one and therefore safe already.
+  // What it signed is in its history for that epoch.
   prove honors(world.history(witness.replica, receipt.epoch), receipt)
+
+  // So the best reply is from that epoch, or from a later one and therefore safe already.
   prove not witness.served.is_before(receipt.epoch)
 
   if best.served == receipt.epoch {
