@@ -1,6 +1,6 @@
 // The rules of NOTES.md, as slow checks that share no logic with the protocol.
 import ./cluster { Cluster }
-import ./history { Entry, Outcome }
+import ./history { Entry, Operation, Outcome }
 
 // Each replica that has moved on has every request that was acknowledged before, where it was.
 pub fn expect_positions_kept(nodes: Cluster) {
@@ -20,19 +20,29 @@ pub fn expect_positions_kept(nodes: Cluster) {
   }
 }
 
-// A single copy of the records, given each request once, answers as these entries say.
-pub fn expect_single_copy(entries: [Entry]) {
+// Applies an operation to a single copy of the records, and returns its answer.
+pub fn apply(edit records: Map<Text, Int>, operation: Operation) -> Outcome {
+  key = operation.key
+  match operation.action {
+    :get => {}
+    :put(value) => records[key] = value
+    :add(amount) => {
+      total = Int.of(i128(records.get(key) else 0) + i128(amount)) else return :overflow
+      records[key] = total
+    }
+  }
+
+  if records.get(key) is some(value) { :value(value) } else { :missing }
+}
+
+// A single copy of the records, given each request once, answers as these entries say. Returns the
+// records that it's left with.
+pub fn expect_single_copy(entries: [Entry]) -> ignorable Map<Text, Int> {
   expect Set.of(entries.map(entry => entry.request.id)).size == entries.size
   var records = Map<Text, Int>()
   for entry in entries {
-    key = entry.request.operation.key
-    match entry.request.operation.action {
-      :get => {}
-      :put(value) => records[key] = value
-      :add(amount) => records.get_or_insert(key, 0) += amount
-    }
-
-    expected: Outcome = if records.get(key) is some(value) { :value(value) } else { :missing }
-    expect entry.outcome == expected
+    expect apply(edit records, entry.request.operation) == entry.outcome
   }
+
+  records
 }

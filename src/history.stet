@@ -1,4 +1,5 @@
 // The record service that every replica runs: a list of requests, and the records that they leave.
+import ./single_copy
 
 pub type ClientId = Size
 
@@ -22,11 +23,9 @@ pub type History {
   // No request is in a history twice.
   claim has_no_repeats(@entries)
   // The records are what comes of applying each entry once, in order.
-  claim every key: Text { @records.get(key) == value_after(@entries, key) }
-  // Each answer follows from the entries before it.
-  claim every at, entry in @entries {
-    entry.outcome == outcome_after(@entries[..at], entry.request.operation)
-  }
+  claim every key: Text { @records.get(key) == single_copy.value_after(@entries, key) }
+  // Each answer is the one that a single copy would give, after the requests before it.
+  claim single_copy.gives_every_answer(@entries)
   claim every at, entry in @entries { @positions.get(entry.request.id) == at }
   claim every id, at in @positions { at < @entries.size and @entries[at].request.id == id }
 
@@ -34,16 +33,6 @@ pub spec fn has_no_repeats(entries: [Entry]) -> Bool {
   every i, a in entries {
     every j, b in entries { i == j or a.request.id != b.request.id }
   }
-}
-
-spec fn value_after(entries: [Entry], key: Text) -> Int? {
-  last = entries.last() else return none
-  if last.request.operation.key == key and last.outcome is :value(value) { return value }
-  value_after(entries[..entries.size - 1], key)
-}
-
-spec fn outcome_after(entries: [Entry], operation: Operation) -> Outcome {
-  operation.action.outcome(value_after(entries, operation.key))
 }
 
 fn Action.outcome(self, current: Int?) -> Outcome {
@@ -65,6 +54,9 @@ pub fn History.execute(edit self, request: Request) -> Size {
   claim result < @entries.size and @entries[result].request.id == request.id
   claim @entries == old @entries
     or (@entries == old @entries + [@entries[result]] and @entries[result].request == request)
+
+  // A request that's new is always applied.
+  claim (@entries == old @entries) == (old @entries).any(entry => entry.request.id == request.id)
 
   if @positions.get(request.id) is some(known) { return known }
 
