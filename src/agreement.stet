@@ -3,7 +3,7 @@ import ./client { Client }
 import ./conduct
 import ./epochs { Epoch, ReplicaId }
 import ./handover { FrozenReply }
-import ./history { has_no_repeats }
+import ./history { is_valid }
 import ./messages { Envelope, ToReplica }
 import ./receipts { Receipt }
 import ./replica { Replica }
@@ -12,7 +12,7 @@ import ./worlds { World, handover_is_safe, honors, quorums_overlap, stays_safe }
 pub spec fn is_sound(world: World) -> Bool {
   world.follows_leaders() and every id: ReplicaId {
     every epoch: Epoch {
-      has_no_repeats(world.history(id, epoch))
+      is_valid(world.history(id, epoch))
         and (world.history(id, epoch).size == 0 or world.is_safe(epoch, world.history(id, epoch)))
     }
   }
@@ -34,9 +34,12 @@ pub spec fn is_true_message(world: World, message: ToReplica) -> Bool {
       world.is_safe(epoch, start.entries)
         and start.entries.is_prefix_of(world.history(epoch.leader, epoch))
     }
+    :behind(_, epoch, some(size)) => {
+      epoch.mode is not :direct and size <= world.history(epoch.leader, epoch).size
+    }
     :catch_up(epoch, from, entries) => {
       ordered = world.history(epoch.leader, epoch)
-      from <= ordered.size and entries.is_prefix_of(ordered[from..])
+      epoch.mode is not :direct and from <= ordered.size and entries.is_prefix_of(ordered[from..])
     }
     else => true
   }
@@ -70,6 +73,13 @@ pub spec fn describes_client(world: World, node: Client) -> Bool {
 
 pub spec fn is_acknowledged(world: World, receipt: Receipt) -> Bool {
   world.is_true_receipt(receipt) and receipt.has_quorum(world.replicas)
+}
+
+// Entries are passed on only outside the direct mode, where a replica has a prefix of the leader's
+// history. So the next of the leader's entries follows from the same requests at both.
+pub proof fn truth_can_be_received(world: World, node: Replica, message: ToReplica) {
+  require is_sound(world), describes(world, node), is_true_message(world, message)
+  claim conduct.can_receive(node, message)
 }
 
 // The world once a replica has reached this state.

@@ -70,9 +70,11 @@ pub fn Cluster.lose(edit self, ticket: Ticket) { _ = @in_flight.swap_remove(tick
 pub fn Cluster.duplicate(edit self, ticket: Ticket) { @post([@in_flight[ticket]]) }
 
 fn Cluster.deliver_to_replica(edit self, id: ReplicaId, take message: ToReplica, now: Int) {
+  require id < @replicas.size
   proved require agreement.is_true_message(@world, message)
 
   spec earlier = @world
+  proof agreement.truth_can_be_received(earlier, @replicas[id], message)
   sent = @replicas[id].receive(message, now)
   spec before = (old @replicas)[id]
   spec after = @replicas[id]

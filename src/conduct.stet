@@ -1,11 +1,35 @@
 // All that a replica may do on one message. `Replica.receive` is proved to stay within this, and
-// the proof about the whole cluster relies on nothing else about it.
+// the proof about the whole cluster relies on nothing else about it. In return, the cluster proves
+// `can_receive` of each message that it delivers.
 import ./backlog { Work }
 import ./epochs { Epoch }
 import ./handover
+import ./history { Entry, can_follow }
 import ./messages { Envelope, ToReplica }
 import ./receipts { Receipt }
 import ./replica { Replica }
+
+// The leader's entries fit on this replica's history, so applying them gives the leader's answers.
+pub spec fn can_receive(replica: Replica, message: ToReplica) -> Bool {
+  has = replica.history.entries
+  match message {
+    :forward(receipt) => {
+      receipt.epoch != replica.served
+        or receipt.position != has.size
+        or can_follow(has, receipt.entry)
+    }
+    :catch_up(epoch, from, entries) => epoch != replica.served or can_catch_up(has, from, entries)
+    :behind(_, epoch, some(size)) => not leads(replica, epoch) or size <= has.size
+    else => true
+  }
+}
+
+pub spec fn can_catch_up(has: [Entry], from: Int, entries: [Entry]) -> Bool {
+  known = has.size - from
+  every at, entry in entries {
+    if 0 <= known <= at { can_follow(has + entries[known..at], entry) }
+  }
+}
 
 // A promise is never taken back, and a frozen epoch's history never changes.
 pub spec fn may_become(before: Replica, message: ToReplica, after: Replica) -> Bool {
@@ -78,8 +102,18 @@ pub spec fn may_send(before: Replica, message: ToReplica, after: Replica, sent: 
         and reply.history.entries == has
     }
     :to_replica(_, :start(epoch, history)) => leads(after, epoch) and history.entries == has
+    :to_replica(_, :behind(_, epoch, some(size))) => {
+      epoch == after.served
+        and size == has.size
+        and message is :forward(given)
+        and given.epoch == epoch
+    }
     :to_replica(_, :catch_up(epoch, from, entries)) => {
-      leads(after, epoch) and from <= has.size and entries == has[from..]
+      leads(after, epoch)
+        and from <= has.size
+        and entries == has[from..]
+        and message is :behind(_, asked, some(_))
+        and asked == epoch
     }
     else => true
   }

@@ -35,6 +35,17 @@ pub spec fn has_no_repeats(entries: [Entry]) -> Bool {
   }
 }
 
+// The entry could come next: its request is new, and its answer is the right one.
+pub spec fn can_follow(entries: [Entry], next: Entry) -> Bool {
+  single_copy.answers(entries, next.request.operation, next.outcome)
+    and every entry in entries { entry.request.id != next.request.id }
+}
+
+// Each of these entries can follow those before it.
+pub spec fn is_valid(entries: [Entry]) -> Bool {
+  has_no_repeats(entries) and single_copy.gives_every_answer(entries)
+}
+
 fn Action.outcome(self, current: Int?) -> Outcome {
   match self {
     :get => if current is some(value) { :value(value) } else { :missing }
@@ -70,9 +81,10 @@ pub fn History.execute(edit self, request: Request) -> Size {
 
 // Applies a request that another replica has put next, after the same entries as these.
 pub fn History.replay(edit self, entry: Entry) {
+  proved require can_follow(@entries, entry)
+
+  // It's applied afresh, and gets the same position and answer.
   claim @entries == old @entries + [entry]
 
-  expected = @entries.size
-  position = @execute(entry.request)
-  if position != expected or @entries[position] != entry { panic("two replicas have diverged") }
+  _ = @execute(entry.request)
 }

@@ -27,6 +27,8 @@ pub fn Replica.new(id: ReplicaId, replicas: ReplicaCount, overlap_window: Int) -
 }
 
 pub fn Replica.receive(edit self, take message: ToReplica, now: Int) -> List<Envelope> {
+  proved require conduct.can_receive(self, message)
+
   // A frozen epoch stays frozen, and the replica never sends a client another receipt for it.
   claim every epoch: Epoch {
     if (old self).has_frozen(epoch) { @has_frozen(epoch) }
@@ -74,6 +76,8 @@ fn Replica.on_request(edit self, epoch: Epoch, request: Request, now: Int) -> Li
 }
 
 fn Replica.on_forward(edit self, take receipt: Receipt) -> List<Envelope> {
+  proved require conduct.can_receive(self, :forward(receipt))
+
   if @has_frozen(receipt.epoch) { return [@redirect(receipt.client())] }
   if receipt.epoch != @served or receipt.position > @history.entries.size {
     return @defer(:forward(receipt))
@@ -175,12 +179,16 @@ fn Replica.defer(edit self, take work: Work) -> List<Envelope> {
 }
 
 fn Replica.on_behind(self, replica: ReplicaId, epoch: Epoch, size: Size?) -> List<Envelope> {
+  proved require conduct.can_receive(self, :behind(replica, epoch, size))
+
   if epoch != @served or epoch.leader != @id { return [] }
   from = size else return [:to_replica(replica, :start(epoch, @history))]
   [:to_replica(replica, :catch_up(epoch, from, @history.entries[from..]))]
 }
 
 fn Replica.on_catch_up(edit self, epoch: Epoch, from: Size, entries: [Entry]) -> List<Envelope> {
+  proved require epoch != @served or conduct.can_catch_up(@history.entries, from, entries)
+
   if @has_frozen(epoch) or epoch != @served { return [] }
 
   for offset, entry in entries {
