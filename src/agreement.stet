@@ -209,3 +209,24 @@ pub proof fn acknowledgements_agree(world: World, a: Receipt, b: Receipt) {
   // One replica signed both, and its history in the later of their epochs has both.
   quorums_overlap(a.signers, b.signers, world.replicas)
 }
+
+pub proof fn freshest_honors(world: World, nodes: [Replica], at: Int, receipt: Receipt) {
+  require is_sound(world), is_acknowledged(world, receipt)
+  require nodes.size == world.replicas, 0 <= at < nodes.size
+  require every id, node in nodes { node.id == id and describes(world, node) }
+  require every node in nodes {
+    handover.freshness(node.served, node.history)
+      <= handover.freshness(nodes[at].served, nodes[at].history)
+  }
+
+  claim honors(nodes[at].history.entries, receipt)
+
+  // A signer has reached the receipt's epoch, so the freshest replica has too.
+  signer = nodes[receipt.signers[0]]
+  prove not signer.served.is_before(receipt.epoch)
+  prove world.is_possible(receipt)
+  if receipt.epoch.mode is :direct {
+    // Every replica signed, so the freshest one did.
+    quorums_overlap(receipt.signers, [nodes[at].id], world.replicas)
+  }
+}

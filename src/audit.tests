@@ -11,6 +11,7 @@ pub fn expect_positions_kept(nodes: Cluster) {
       }
     }
 
+    expect nodes.history().entries.get(receipt.position) == receipt.entry
     expect nodes.acknowledged.count(other => other.position == receipt.position) == 1
     holders = nodes.replicas.count(replica => {
       replica.history.entries.get(receipt.position) == receipt.entry

@@ -3,11 +3,13 @@
 import ./agreement
 import ./client { Client }
 import ./epochs { ReplicaCount, ReplicaId }
-import ./history { ClientId, Operation }
+import ./handover
+import ./history { ClientId, History, Operation }
 import ./messages { Envelope, ToClient, ToReplica }
 import ./receipts { Receipt }
 import ./replica { Replica }
-import ./worlds { World }
+import ./single_copy
+import ./worlds { World, honors }
 
 // Messages are numbered from 0, in the order that they're sent.
 pub type Ticket = Size
@@ -33,7 +35,7 @@ pub type Cluster {
     every b in @acknowledged { agreement.are_consistent(a, b) }
   }
   // The rest is what it takes to prove those.
-  claim agreement.is_sound(@world)
+  claim agreement.is_sound(@world) and @replicas.size == @world.replicas
   claim every id, node in @replicas { node.id == id and agreement.describes(@world, node) }
   claim every node in @clients { agreement.describes_client(@world, node) }
   claim every _, envelope in @in_flight { agreement.is_true(@world, envelope) }
@@ -45,6 +47,37 @@ pub fn Cluster.new(replicas: ReplicaCount, clients: Size, overlap_window: Int) -
     clients: List.filled_by(clients, id => Client(id, replicas)),
     world: proof_only(World(replicas)),
   }
+}
+
+// The history that speaks for the whole service, which is the longest one of the latest epoch.
+pub fn Cluster.history(self) -> read History {
+  // Every acknowledged request is in its position here, whichever mode acknowledged it.
+  claim every receipt in @acknowledged { honors(result.entries, receipt) }
+
+  // Its answer is the one that a single copy would give, after the requests in earlier positions.
+  claim every receipt in @acknowledged {
+    single_copy.answers(
+      result.entries[..receipt.position],
+      receipt.entry.request.operation,
+      receipt.entry.outcome,
+    )
+  }
+
+  // It's a replica's own history, and none has a fresher one.
+  claim any best in @replicas {
+    best.history.entries == result.entries and every other in @replicas {
+      other.served.is_before(best.served)
+        or (other.served == best.served and other.history.entries.size <= result.entries.size)
+    }
+  }
+
+  at = @replicas.find_max_by(each => handover.freshness(each.served, each.history))
+    else panic("a cluster has a replica")
+  prove every receipt in @acknowledged { honors(@replicas[at].history.entries, receipt) } by {
+    agreement.freshest_honors(@world, @replicas, at, receipt)
+  }
+
+  @replicas[at].history
 }
 
 pub fn Cluster.submit(edit self, id: ClientId, operation: Operation) {

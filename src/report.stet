@@ -1,7 +1,6 @@
 // Puts a finished simulation into words.
 import unicode
 import ./epochs { Mode }
-import ./handover
 import ./history { Operation, Outcome, RequestId }
 import ./ledger { Switch }
 import ./messages { Cause }
@@ -121,14 +120,10 @@ fn mode_table(done: Simulation) -> Text {
   unicode.format_table(rows, [:left, :right, :right, :right, :right])
 }
 
-// These are the records of the freshest history, which has every acknowledged request.
 fn record_table(done: Simulation) -> Text {
-  freshest = done.nodes.replicas.max_by(each => handover.freshness(each.served, each.history))
-    else panic("a cluster has a replica")
+  records = done.nodes.history().records
   var rows: List<List<Text>> = [["record", "value"]]
-  for key in freshest.history.records.keys().sorted() {
-    rows.push([key, "{freshest.history.records[key]}"])
-  }
+  for key in records.keys().sorted() { rows.push([key, "{records[key]}"]) }
 
   unicode.format_table(rows, [:left, :right])
 }
