@@ -5,13 +5,18 @@ import ./messages { Envelope, ToClient, broadcast }
 import ./receipts { Receipt }
 
 pub type Client {
-  id: ClientId,
+  pub readonly id: ClientId,
   pub readonly replicas: ReplicaCount,
   pub readonly epoch: Epoch = first_epoch,  // This is the latest one that it has heard of.
-  sequence: Size = 0,
+  pub readonly sequence: Size = 0,
   pub readonly pending: Request? = none,
   pub readonly progress: Progress = Progress {},
 }
+  claim if @pending is some(request) {
+    request.id == RequestId { client: @id, sequence: @sequence }
+  }
+  // It counts signatures only for the request that it's waiting for.
+  claim if @progress.tally is some(receipt) { receipt.entry.request == @pending }
 
 // How far the pending request has got in the client's current epoch.
 pub type Progress {

@@ -47,3 +47,14 @@ test "after one retry, each timeout complains to the next replica" {
       == :to_replica(replica, :complaint(0, chain_epoch, :timeout(request_from(0).id)))
   }
 }
+
+test "a late receipt doesn't answer the next request, even for the same operation" {
+  var client = waiting_client(first_epoch)
+  late = ToClient.receipt(receipt_for(0, first_epoch, 0, [0, 1, 2]))
+  _ = client.receive(late)
+  expect client.take_acknowledgement() is not none
+
+  _ = client.submit(add_one())
+  expect client.receive(late) == [] and client.take_acknowledgement() is none
+  expect client.pending?.id == RequestId { client: 0, sequence: 2 }
+}

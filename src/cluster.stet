@@ -4,8 +4,9 @@ import ./agreement
 import ./client { Client }
 import ./epochs { ReplicaCount, ReplicaId }
 import ./handover
-import ./history { ClientId, History, Operation }
+import ./history { ClientId, History, Operation, Request, RequestId }
 import ./messages { Envelope, ToClient, ToReplica }
+import ./origins { Submissions }
 import ./receipts { Receipt }
 import ./replica { Replica }
 import ./single_copy
@@ -20,6 +21,7 @@ pub type Cluster {
   pub readonly in_flight: Map<Ticket, Envelope> = Map(),
   pub readonly next_ticket: Ticket = 0,
   pub readonly acknowledged: List<Receipt> = [],
+  submitted: ProofOnly<Submissions>,
   world: ProofOnly<World>,
 }
   // An acknowledged request has the same position and answer at every replica in a later epoch.
@@ -34,10 +36,25 @@ pub type Cluster {
   claim every a in @acknowledged {
     every b in @acknowledged { agreement.are_consistent(a, b) }
   }
+  // Each acknowledgement is of a request that a client made, and no request gets two.
+  claim every receipt in @acknowledged { @submitted.has(receipt.entry.request) }
+  claim @acknowledged.all_distinct(receipt => receipt.entry.request.id)
+  // A request is made only by `submit`, and an acknowledgement is never taken back.
+  claim every method except [submit] { identical(@submitted, old @submitted) }
+  claim every method { (old @acknowledged).is_prefix_of(@acknowledged) }
+  // A client stops waiting only when it's given the acknowledgement of that very request.
+  claim every method {
+    @clients.size == (old @clients).size and every id, node in old @clients {
+      if node.pending is some(request) and @clients[id].pending != request {
+        @acknowledged.last() is some(receipt) and receipt.entry.request == request
+      }
+    }
+  }
   // The rest is what it takes to prove those.
   claim agreement.is_sound(@world) and @replicas.size == @world.replicas
   claim every id, node in @replicas { node.id == id and agreement.describes(@world, node) }
   claim every node in @clients { agreement.describes_client(@world, node) }
+  claim every id, node in @clients { node.id == id and @submitted.describe(node, @acknowledged) }
   claim every _, envelope in @in_flight { agreement.is_true(@world, envelope) }
   claim every receipt in @acknowledged { agreement.is_acknowledged(@world, receipt) }
 
@@ -45,6 +62,7 @@ pub fn Cluster.new(replicas: ReplicaCount, clients: Size, overlap_window: Int) -
   Cluster {
     replicas: List.filled_by(replicas, id => Replica(id, replicas, overlap_window)),
     clients: List.filled_by(clients, id => Client(id, replicas)),
+    submitted: proof_only(Submissions()),
     world: proof_only(World(replicas)),
   }
 }
@@ -81,7 +99,20 @@ pub fn Cluster.history(self) -> read History {
 }
 
 pub fn Cluster.submit(edit self, id: ClientId, operation: Operation) {
+  // The client now waits for a request that's new, and is for this operation.
+  claim @clients[id].pending is some(request)
+    and request.id.client == id
+    and request.operation == operation
+    and not (old @submitted).by_id.has(request.id)
+    and identical(@submitted, (old @submitted).adding(request))
+
   sent = @clients[id].submit(operation)
+  spec request = Request {
+    id: RequestId { client: id, sequence: @clients[id].sequence },
+    operation,
+  }
+
+  @submitted = proof_only(@submitted.adding(request))
   @post(sent)
 }
 
