@@ -47,7 +47,8 @@ pub fn Backlog.hold(edit self, take work: Work) -> Turn {
 pub fn Backlog.release(edit self, replica: ReplicaId) -> List<Envelope> {
   claim @held.is_empty()
   claim every sent in result {
-    sent is :to_replica(_, :request(_, _))
+    (sent is :to_replica(_, :request(epoch, request))
+        and (old @held).has(Work.request(epoch, request)))
       or (sent is :to_replica(to, :forward(receipt))
         and to == replica
         and (old @held).has(Work.forward(receipt)))

@@ -39,6 +39,8 @@ pub type Cluster {
   // Each acknowledgement is of a request that a client made, and no request gets two.
   claim every receipt in @acknowledged { @submitted.has(receipt.entry.request) }
   claim @acknowledged.all_distinct(receipt => receipt.entry.request.id)
+  // No history has a request that no client made.
+  claim every node in @replicas { @submitted.has_all(node.history.entries) }
   // A request is made only by `submit`, and an acknowledgement is never taken back.
   claim every method except [submit] { identical(@submitted, old @submitted) }
   claim every method { (old @acknowledged).is_prefix_of(@acknowledged) }
@@ -56,6 +58,9 @@ pub type Cluster {
   claim every node in @clients { agreement.describes_client(@world, node) }
   claim every id, node in @clients { node.id == id and @submitted.describe(node, @acknowledged) }
   claim every _, envelope in @in_flight { agreement.is_true(@world, envelope) }
+  claim every _, envelope in @in_flight { @submitted.cover_message(envelope) }
+  claim every node in @replicas { @submitted.cover_backlog(node) }
+  claim @submitted.cover_histories(@world)
   claim every receipt in @acknowledged { agreement.is_acknowledged(@world, receipt) }
 
 pub fn Cluster.new(replicas: ReplicaCount, clients: Size, overlap_window: Int) -> Cluster {
@@ -136,6 +141,7 @@ pub fn Cluster.duplicate(edit self, ticket: Ticket) { @post([@in_flight[ticket]]
 fn Cluster.deliver_to_replica(edit self, id: ReplicaId, take message: ToReplica, now: Int) {
   require id < @replicas.size
   proved require agreement.is_true_message(@world, message)
+  proved require if message is :request(_, request) { @submitted.has(request) }
 
   spec earlier = @world
   proof agreement.truth_can_be_received(earlier, @replicas[id], message)
@@ -145,6 +151,7 @@ fn Cluster.deliver_to_replica(edit self, id: ReplicaId, take message: ToReplica,
   @world = proof_only(agreement.recording(earlier, after))
 
   proof agreement.step_is_sound(earlier, before, old message, after, @world)
+  proof origins.step_invents_nothing(@submitted, earlier, before, old message, after, @world)
   proof agreement.truths_last(earlier, @world)
   prove every envelope in sent { agreement.is_true(@world, envelope) } by {
     agreement.sends_the_truth(earlier, before, old message, after, @world, envelope)
@@ -181,6 +188,7 @@ fn Cluster.deliver_to_client(edit self, id: ClientId, message: ToClient) {
 
 fn Cluster.post(edit self, take envelopes: List<Envelope>) {
   proved require every envelope in envelopes { agreement.is_true(@world, envelope) }
+  proved require every envelope in envelopes { @submitted.cover_message(envelope) }
 
   for envelope in take envelopes {
     @in_flight[@next_ticket] = envelope

@@ -47,7 +47,11 @@ spec fn may_write(before: Replica, message: ToReplica, after: Replica) -> Bool {
   extends = after.served == before.served and had.is_prefix_of(has)
   starts = before.served.is_before(after.served)
   match message {
-    :request(_, _) => extends and (after.served.mode is :direct or after.served.leader == after.id)
+    :request(_, request) => {
+      extends
+        and (after.served.mode is :direct or after.served.leader == after.id)
+        and every at in had.size..has.size { has[at].request == request }
+    }
     :forward(receipt) => {
       extends
         and receipt.epoch == after.served
@@ -71,14 +75,15 @@ spec fn may_write(before: Replica, message: ToReplica, after: Replica) -> Bool {
   }
 }
 
-// It keeps only replies and receipts that it was sent.
+// It keeps only replies and work that it was sent.
 pub spec fn may_keep(before: Replica, message: ToReplica, after: Replica) -> Bool {
   keeps_replies = after.replies.is_empty()
     or identical(after.replies, before.replies)
     or (message is :frozen(reply) and identical(after.replies, before.replies + [reply]))
   keeps_replies and every work in after.backlog.held {
-    if work is :forward(receipt) {
-      before.backlog.held.has(work) or (message is :forward(given) and given == receipt)
+    before.backlog.held.has(work) or match work {
+      :request(_, request) => message is :request(_, given) and given == request
+      :forward(receipt) => message is :forward(given) and given == receipt
     }
   }
 }
@@ -88,6 +93,8 @@ pub spec fn may_send(before: Replica, message: ToReplica, after: Replica, sent: 
   has = after.history.entries
   match sent {
     :to_client(_, :receipt(receipt)) => may_sign(before, message, after, receipt)
+    :to_replica(_, :request(epoch, request)) =>
+      before.backlog.held.has(Work.request(epoch, request))
     :to_replica(to, :forward(receipt)) => {
       (may_sign(before, message, after, receipt)
           and receipt.epoch.mode is not :direct

@@ -1,7 +1,12 @@
 // Ties requests to the clients that made them. None of this is built into the program.
+import ./agreement
 import ./client { Client }
-import ./history { Operation, Request, RequestId }
+import ./epochs { Epoch, ReplicaId }
+import ./history { Entry, Operation, Request, RequestId }
+import ./messages { Envelope, ToReplica }
 import ./receipts { Receipt }
+import ./replica { Replica }
+import ./worlds { World }
 
 pub spec data Submission { operation: Operation }
 
@@ -31,4 +36,42 @@ pub spec fn Submissions.describe(self, node: Client, acknowledged: [Receipt]) ->
     } else {
       true
     }
+}
+
+pub spec fn Submissions.has_all(self, entries: [Entry]) -> Bool {
+  every entry in entries { @has(entry.request) }
+}
+
+// Every other message carries only what some replica's history has had.
+pub spec fn Submissions.cover_message(self, envelope: Envelope) -> Bool {
+  if envelope is :to_replica(_, :request(_, request)) { @has(request) } else { true }
+}
+
+pub spec fn Submissions.cover_backlog(self, node: Replica) -> Bool {
+  every work in node.backlog.held {
+    if work is :request(_, request) { @has(request) }
+  }
+}
+
+pub spec fn Submissions.cover_histories(self, world: World) -> Bool {
+  every id: ReplicaId {
+    every epoch: Epoch { @has_all(world.history(id, epoch)) }
+  }
+}
+
+pub proof fn step_invents_nothing(
+  submitted: Submissions,
+  world: World,
+  before: Replica,
+  message: ToReplica,
+  after: Replica,
+  later: World,
+) {
+  require agreement.is_step(world, before, message, after, later)
+  require submitted.cover_histories(world), submitted.cover_backlog(before)
+  require if message is :request(_, request) { submitted.has(request) }
+  claim submitted.cover_histories(later)
+  claim submitted.cover_backlog(after)
+
+  prove submitted.has_all(after.history.entries)
 }
