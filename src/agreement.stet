@@ -220,6 +220,7 @@ pub proof fn freshest_honors(world: World, nodes: [Replica], at: Int, receipt: R
   }
 
   claim honors(nodes[at].history.entries, receipt)
+  claim not nodes[at].served.is_before(receipt.epoch)
 
   // A signer has reached the receipt's epoch, so the freshest replica has too.
   signer = nodes[receipt.signers[0]]

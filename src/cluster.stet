@@ -7,6 +7,7 @@ import ./handover
 import ./history { ClientId, History, Operation, Request, RequestId }
 import ./messages { Envelope, ToClient, ToReplica }
 import ./origins { Submissions }
+import ./precedence
 import ./receipts { Receipt }
 import ./replica { Replica }
 import ./single_copy
@@ -39,6 +40,14 @@ pub type Cluster {
   // Each acknowledgement is of a request that a client made, and no request gets two.
   claim every receipt in @acknowledged { @submitted.has(receipt.entry.request) }
   claim @acknowledged.all_distinct(receipt => receipt.entry.request.id)
+  // A request is ordered after all those that were acknowledged before it was made.
+  claim every earlier in @acknowledged {
+    every later in @acknowledged {
+      if @submitted.came_after(later.entry.request.id, earlier) {
+        earlier.position < later.position
+      }
+    }
+  }
   // No history has a request that no client made.
   claim every node in @replicas { @submitted.has_all(node.history.entries) }
   // A request is made only by `submit`, and an acknowledgement is never taken back.
@@ -61,6 +70,7 @@ pub type Cluster {
   claim every _, envelope in @in_flight { @submitted.cover_message(envelope) }
   claim every node in @replicas { @submitted.cover_backlog(node) }
   claim @submitted.cover_histories(@world)
+  claim precedence.is_respected(@submitted, @world)
   claim every receipt in @acknowledged { agreement.is_acknowledged(@world, receipt) }
 
 pub fn Cluster.new(replicas: ReplicaCount, clients: Size, overlap_window: Int) -> Cluster {
@@ -86,6 +96,13 @@ pub fn Cluster.history(self) -> read History {
     )
   }
 
+  // Even a request that took effect unanswered is after those acknowledged before it was made.
+  claim every at, entry in result.entries {
+    every earlier in @acknowledged {
+      if @submitted.came_after(entry.request.id, earlier) { earlier.position < at }
+    }
+  }
+
   // It's a replica's own history, and none has a fresher one.
   claim any best in @replicas {
     best.history.entries == result.entries and every other in @replicas {
@@ -96,7 +113,10 @@ pub fn Cluster.history(self) -> read History {
 
   at = @replicas.find_max_by(each => handover.freshness(each.served, each.history))
     else panic("a cluster has a replica")
-  prove every receipt in @acknowledged { honors(@replicas[at].history.entries, receipt) } by {
+  prove every receipt in @acknowledged {
+    honors(@replicas[at].history.entries, receipt)
+      and not @replicas[at].served.is_before(receipt.epoch)
+  } by {
     agreement.freshest_honors(@world, @replicas, at, receipt)
   }
 
@@ -104,12 +124,14 @@ pub fn Cluster.history(self) -> read History {
 }
 
 pub fn Cluster.submit(edit self, id: ClientId, operation: Operation) {
-  // The client now waits for a request that's new, and is for this operation.
+  // The client now waits for a new request, which is for this operation and comes after every
+  // acknowledgement so far.
   claim @clients[id].pending is some(request)
     and request.id.client == id
     and request.operation == operation
     and not (old @submitted).by_id.has(request.id)
-    and identical(@submitted, (old @submitted).adding(request))
+    and identical(@submitted, (old @submitted).adding(request, old @acknowledged))
+    and every receipt in old @acknowledged { @submitted.came_after(request.id, receipt) }
 
   sent = @clients[id].submit(operation)
   spec request = Request {
@@ -117,7 +139,7 @@ pub fn Cluster.submit(edit self, id: ClientId, operation: Operation) {
     operation,
   }
 
-  @submitted = proof_only(@submitted.adding(request))
+  @submitted = proof_only(@submitted.adding(request, @acknowledged))
   @post(sent)
 }
 
@@ -152,6 +174,7 @@ fn Cluster.deliver_to_replica(edit self, id: ReplicaId, take message: ToReplica,
 
   proof agreement.step_is_sound(earlier, before, old message, after, @world)
   proof origins.step_invents_nothing(@submitted, earlier, before, old message, after, @world)
+  proof precedence.step_respects(@submitted, earlier, before, old message, after, @world)
   proof agreement.truths_last(earlier, @world)
   prove every envelope in sent { agreement.is_true(@world, envelope) } by {
     agreement.sends_the_truth(earlier, before, old message, after, @world, envelope)
@@ -184,6 +207,15 @@ fn Cluster.deliver_to_client(edit self, id: ClientId, message: ToClient) {
   }
 
   @acknowledged.push(receipt)
+  prove every earlier in @acknowledged {
+    every later in @acknowledged {
+      if @submitted.came_after(later.entry.request.id, earlier) {
+        earlier.position < later.position
+      }
+    }
+  } by {
+    precedence.acknowledgement_comes_later(@submitted, @world, earlier, later)
+  }
 }
 
 fn Cluster.post(edit self, take envelopes: List<Envelope>) {

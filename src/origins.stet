@@ -8,7 +8,8 @@ import ./receipts { Receipt }
 import ./replica { Replica }
 import ./worlds { World }
 
-pub spec data Submission { operation: Operation }
+// `earlier` has the acknowledgements that any client had been given when the request was made.
+pub spec data Submission { operation: Operation, earlier: List<Receipt> }
 
 // Every request that a client has made.
 pub spec data Submissions { by_id: SpecMap<RequestId, Submission> }
@@ -17,13 +18,19 @@ pub spec fn Submissions.new() -> Submissions {
   Submissions { by_id: SpecMap<RequestId, Submission>() }
 }
 
-pub spec fn Submissions.adding(self, request: Request) -> Submissions {
-  Submissions { by_id: @by_id.with_entry(request.id, Submission { operation: request.operation }) }
+pub spec fn Submissions.adding(self, request: Request, earlier: List<Receipt>) -> Submissions {
+  made = Submission { operation: request.operation, earlier }
+  Submissions { by_id: @by_id.with_entry(request.id, made) }
 }
 
 // A client made this request, with this very operation.
 pub spec fn Submissions.has(self, request: Request) -> Bool {
   @by_id.get(request.id) is some(made) and made.operation == request.operation
+}
+
+// The request was made after this acknowledgement was given.
+pub spec fn Submissions.came_after(self, request: RequestId, receipt: Receipt) -> Bool {
+  @by_id.get(request) is some(made) and made.earlier.has(receipt)
 }
 
 // A client's next number is unused, and what it's waiting for was submitted and is unanswered.
