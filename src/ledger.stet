@@ -33,6 +33,7 @@ type Attempt {
 }
 
 pub type Ledger { attempts: Map<Epoch, Attempt> = Map(), traffic: Map<Mode, Int> = Map() }
+  claim every epoch, attempt in @attempts { attempt.epoch == epoch }
 
 // What a message is for. A handover's message may carry entries.
 type Purpose = handover(Epoch, entries: Int) | service(Epoch)
@@ -89,6 +90,28 @@ spec fn shows(switch: Switch, attempt: Attempt) -> Bool {
     and switch.start == attempt.start
 }
 
+// An attempt leads up to the first one after it that started its mode, or else to the last of all.
+spec fn leads_up_to(attempt: Attempt, to: Epoch, all: [Attempt]) -> Bool {
+  not to.is_before(attempt.epoch) and every other in all {
+    other.start is none or other.epoch.is_before(attempt.epoch) or not other.epoch.is_before(to)
+  }
+}
+
+// The switch's cost is that of the attempts that led up to it. A request retried in several of them
+// counts once.
+spec fn pays_for(switch: Switch, all: [Attempt]) -> Bool {
+  costs(switch, all.filter(attempt => leads_up_to(attempt, switch.to, all)))
+}
+
+spec fn costs(switch: Switch, attempts: [Attempt]) -> Bool {
+  switch.attempts == attempts.size
+    and switch.cost.messages == attempts.sum(attempt => attempt.cost.messages)
+    and switch.cost.entries == attempts.sum(attempt => attempt.cost.entries)
+    and every request: RequestId {
+      switch.cost.retried.has(request) == attempts.any(attempt => attempt.cost.retried.has(request))
+    }
+}
+
 // The switches are in the order of their epochs, which is how histories were handed on.
 pub fn Ledger.switches(self) -> List<Switch> {
   claim every switch in result {
@@ -102,27 +125,46 @@ pub fn Ledger.switches(self) -> List<Switch> {
     }
   }
 
-  var switches = List<Switch>(), from = first_epoch.mode, run = List<Attempt>()
+  // Each switch pays for its own attempts, and for no others.
+  claim every switch in result { pays_for(switch, @attempts.values()) }
+
+  // No attempt goes unpaid for, even if it never led to a start.
+  claim result.sum(switch => switch.attempts) == @attempts.size
+
+  var switches = List<Switch>(), from = first_epoch.mode, first = 0
   ranked = @attempts.values().sorted_by(each => each.epoch.rank())
+  prove is_ranked(ranked)
   for at, attempt in ranked {
+    invariant 0 <= first <= at and switches.sum(switch => switch.attempts) == first
+    invariant at < ranked.size or first == at
+    invariant first == ranked.size or is_open_run(ranked, first, at)
+    invariant every switch in switches { pays_for(switch, @attempts.values()) }
+    invariant every switch in switches {
+      any earlier in ranked { shows(switch, earlier) }
+    }
+
     invariant every earlier in ranked[..at] {
       if earlier.start is not none {
         any switch in switches { shows(switch, earlier) }
       }
     }
 
-    run.push(attempt)
-    if attempt.start is none { continue }
-    switches.push(combine(from, run))
+    end = at + 1
+    if attempt.start is none and end < ranked.size { continue }
+    switch = combine(from, ranked[first..end])
+    proof run_is_paid_for(switch, @attempts.values(), ranked, first, end)
+    switches.push(switch)
     from = attempt.epoch.mode
-    run.clear()
+    first = end
   }
 
-  if not run.is_empty() { switches.push(combine(from, run)) }
   switches
 }
 
 fn combine(from: Mode, attempts: [Attempt]) -> Switch {
+  claim costs(result, attempts)
+  claim attempts.last() is some(latest) and shows(result, latest)
+
   last = attempts[attempts.size - 1]
   var cost = Cost {}, first_began_at = last.began_at
   for attempt in attempts {
@@ -142,4 +184,43 @@ fn combine(from: Mode, attempts: [Attempt]) -> Switch {
     first_began_at,
     cost,
   }
+}
+
+spec fn is_ranked(attempts: [Attempt]) -> Bool {
+  every i, a in attempts {
+    every j, b in attempts { (i < j) == a.epoch.is_before(b.epoch) }
+  }
+}
+
+// These attempts come straight after one that started its mode, and none of them did.
+spec fn is_open_run(ranked: [Attempt], first: Int, end: Int) -> Bool {
+  0 <= first <= end <= ranked.size
+    and (first == 0 or ranked[first - 1].start is not none)
+    and every at in first..end { ranked[at].start is none }
+}
+
+proof fn run_is_paid_for(switch: Switch, all: [Attempt], ranked: [Attempt], first: Int, end: Int) {
+  require is_permutation(all, ranked), is_ranked(ranked)
+  require end <= ranked.size, is_open_run(ranked, first, end - 1)
+  require switch.to == ranked[end - 1].epoch, costs(switch, ranked[first..end])
+  claim pays_for(switch, all)
+
+  prove every at, attempt in ranked {
+    leads_up_to(attempt, switch.to, all) == (first <= at < end)
+  } by {
+    if at < first { prove all.has(ranked[first - 1]) }
+  }
+
+  filter_none(ranked[..first], attempt => leads_up_to(attempt, switch.to, all))
+  filter_all(ranked[first..end], attempt => leads_up_to(attempt, switch.to, all))
+  filter_none(ranked[end..], attempt => leads_up_to(attempt, switch.to, all))
+  prove identical(ranked, ranked[..first] + ranked[first..end] + ranked[end..])
+  prove identical(
+    ranked.filter(attempt => leads_up_to(attempt, switch.to, all)),
+    ranked[first..end],
+  )
+  permutation_filter(all, ranked, attempt => leads_up_to(attempt, switch.to, all))
+  charged = all.filter(attempt => leads_up_to(attempt, switch.to, all))
+  permutation_sum(charged, ranked[first..end], attempt => attempt.cost.messages)
+  permutation_sum(charged, ranked[first..end], attempt => attempt.cost.entries)
 }
