@@ -1,7 +1,10 @@
 import random
 import ./audit
+import ./client { Client }
 import ./epochs { Epoch, Mode, first_epoch }
 import ./ledger { Cost, Switch }
+import ./messages { Cause }
+import ./replica { Replica }
 import ./report
 
 fn simulate_text(text: Str) -> Simulation { run(workload.parse(text)) }
@@ -251,4 +254,139 @@ test "rivals stay in the order of their handovers, even if their times are out o
   lost_leader = "delay 3 3\nat 0 partition bob r3\nat 0 bob get x\nat 100 crash r3"
   abandoned = listed_switches(workload.parse("{lost_leader}\nat 500 ann add x 1"))
   expect abandoned.map(switch => (switch.at, switch.ended_at)) == [(541, 547), (60, none)]
+}
+
+// A second set of nodes, which hear all that the real ones do. What they send is what the real ones
+// sent, even if it was lost, so the messages can be counted without the ledger.
+type Twins {
+  replicas: List<Replica>,
+  clients: List<Client>,
+  sent: List<Envelope> = [],  // This leaves out a replica's messages to itself.
+  causes: Map<Epoch, Cause> = Map(),
+  inherited: Map<Epoch, Int> = Map(),  // This is the size of each epoch's starting history.
+  asked_in: Map<RequestId, Epoch> = Map(),
+  retries: List<(Epoch, RequestId)> = [],
+}
+
+fn Twins.hear(edit self, envelope: Envelope, now: Int) {
+  match envelope {
+    :to_replica(id, message) => {
+      for reply in @replicas[id].receive(message, now) {
+        if reply is :to_replica(_, :freeze(epoch, cause)) { @causes[epoch] = cause }
+        if recipient(reply) != :replica(id) { @sent.push(reply) }
+      }
+
+      _ = @inherited.get_or_insert(@replicas[id].served, @replicas[id].history.entries.size)
+    }
+    :to_client(id, message) => {
+      @note_from_client(@clients[id].receive(message))
+      _ = @clients[id].take_acknowledgement()
+    }
+  }
+}
+
+fn Twins.note_from_client(edit self, envelopes: [Envelope]) {
+  @sent.extend(envelopes)
+  for envelope in envelopes {
+    :to_replica(_, :request(epoch, request)) = envelope else continue
+    if @asked_in.get_or_insert(request.id, epoch) != epoch { @retries.push((epoch, request.id)) }
+  }
+}
+
+fn overhear(plan: Workload) -> Twins {
+  var simulation = Simulation(plan)
+  var twins = Twins { replicas: simulation.nodes.replicas, clients: simulation.nodes.clients }
+  while simulation.agenda.pop(is_earlier) is some(next) {
+    if next.event is :arrival(from, ticket) {
+      envelope = simulation.nodes.in_flight[ticket]
+      if simulation.links.connects(from, recipient(envelope)) { twins.hear(envelope, next.at) }
+    }
+
+    tickets = simulation.nodes.next_ticket
+    simulation.now = next.at
+    simulation.handle(next.event)
+    if next.event is :timeout(request) and simulation.nodes.next_ticket > tickets {
+      twins.note_from_client(twins.clients[request.client].time_out())
+    }
+
+    for id, real in simulation.nodes.clients {
+      if twins.clients[id].pending is none and real.pending is some(request) {
+        twins.note_from_client(twins.clients[id].submit(request.operation))
+      }
+    }
+  }
+
+  expect twins.replicas == simulation.nodes.replicas and twins.clients == simulation.nodes.clients
+  twins
+}
+
+// README.md's "freezes, replies, starts and redirects": each one's epoch, and the entries in it.
+fn as_handover(envelope: Envelope) -> (Epoch, Int)? {
+  match envelope {
+    :to_replica(_, :freeze(epoch, _)) | :to_client(_, :redirect(epoch)) => (epoch, 0)
+    :to_replica(_, :frozen(reply)) => (reply.next, reply.history.entries.size)
+    :to_replica(_, :start(epoch, start)) => (epoch, start.entries.size)
+    else => none
+  }
+}
+
+// The mode of any other message.
+fn service_mode(envelope: Envelope) -> Mode? {
+  match envelope {
+    :to_client(_, :receipt(receipt)) | :to_replica(_, :forward(receipt)) => receipt.epoch.mode
+    :to_replica(_, :request(epoch, _) | :complaint(_, epoch, _) | :catch_up(epoch, _, _)) =>
+      epoch.mode
+    :to_replica(_, :behind(_, epoch, _) | :roll_call(epoch) | :present(_, epoch)) => epoch.mode
+    else => none
+  }
+}
+
+fn Twins.expect_cost(self, cost_line: Str, attempts: [Epoch]) {
+  carried = @sent.filter_map(as_handover).filter(((epoch, _)) => attempts.has(epoch))
+  retries = @retries.filter(((epoch, _)) => attempts.has(epoch))
+  expect cost_line.split_text(", ").list()[1..4] == [
+    carried.size.with_noun("message", "messages"),
+    "{carried.sum(((_, entries)) => entries).with_noun("entry", "entries")} shipped",
+    "{Set.of(retries.map(((_, request)) => request)).size.with_noun("request", "requests")} retried",
+  ]
+}
+
+fn cause_words(cause: Cause) -> Text {
+  match cause {
+    :contention(id) => "contention: the replicas disagreed about c{id.client}#{id.sequence}"
+    :timeout(id) => "failure: c{id.client}#{id.sequence} timed out"
+    :quiet => "quiet: requests stopped overlapping"
+    :recovered(true) => "recovery: every replica answers, and it's quiet"
+    :recovered(false) => "recovery: every replica answers, but requests overlapped lately"
+  }
+}
+
+test "the report's causes and costs are those of the messages that the nodes sent" (
+  seed: u32,
+  replicas: FewReplicas,
+) {
+  plan = each(divided_workload(seed, replicas), workload.parse(stormy_workload(seed, replicas)))
+  heard = overhear(plan)
+  sections = report.render(run(plan), plan.clients.keys(), lists_requests: false).split_text("\n\n")
+  var left = heard.causes.keys().sorted_by(epoch => epoch.rank()), from = Mode.direct
+  for section in sections.filter(each => each.starts_with("Switch")) {
+    [title, cause, handed, cost] = section.lines() else panic("a switch has four lines")
+    shown = left.find_where(epoch => heard.inherited.has(epoch)) else left.size - 1
+    to = left[shown]
+    expect title.contains(": {from.name} -> {to.mode.name},")
+    expect cause == "  cause    {cause_words(heard.causes[to])}"
+    expect handed == match heard.inherited.get(to) {
+      some(size) => "  history  {size.with_noun("entry", "entries")} handed over"
+      none => "  history  none agreed, for lack of a majority"
+    }
+
+    heard.expect_cost(cost, left[..shown + 1])
+    left.remove_range(0, shown + 1)
+    from = to.mode
+  }
+
+  expect left.is_empty()
+  modes = sections.first_where(each => each.starts_with("mode")) else panic("there's a mode table")
+  expect modes.lines()[1..].map(row => row.words().list()[2].to_int())
+    == Mode.all.map(mode => Int.of(heard.sent.count(each => service_mode(each) == mode)))
 }
