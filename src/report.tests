@@ -1,0 +1,169 @@
+// Reads the printed report of a generated workload, and compares it with what the workload asked
+// for.
+import random
+import ./audit
+import ./history { Entry }
+
+type FewReplicas = Int where 1 <= it <= 5
+
+// One line of the workload. Each client's are in the order of their times.
+type Wish { at: Int, words: Text, operation: Operation }
+
+// The wishes go by their requests' names in the report, such as ann#1.
+type Script { text: Text, wishes: Map<Text, Wish> = Map() }
+
+const amounts: List<Int> = [0, 1, -1, 7, Int.max_value(), Int.min_value()]
+const keys: List<Text> = ["stock", "orders", "balance"]
+
+fn wish(edit rng: random.Rng, at: Int) -> Wish {
+  (key, amount) = (keys[rng.below(keys.size)], amounts[rng.below(amounts.size)])
+  match rng.below(4) {
+    0 => Wish { at, words: "get {key}", operation: Operation { key, action: :get } }
+    1 => Wish {
+      at,
+      words: "put {key} {amount}",
+      operation: Operation { key, action: :put(amount) },
+    }
+    else => Wish {
+      at,
+      words: "add {key} {amount}",
+      operation: Operation { key, action: :add(amount) },
+    }
+  }
+}
+
+// A fault may be for good, so that replicas end with different histories, and requests unanswered.
+fn random_script(seed: u32, replicas: FewReplicas) -> Script {
+  var rng = random.new(seed), script = Script { text: "seed {seed}\nreplicas {replicas}\n" }
+  for name in ["cy", "ann", "bob"] {
+    var at = 0
+    for sequence in 1..=rng.between(1, 15) {
+      at += rng.below(2) * rng.below(200)
+      wished = wish(edit rng, at)
+      script.text += "at {at} {name} {wished.words}\n"
+      script.wishes["{name}#{sequence}"] = wished
+    }
+
+    replica = "r{rng.between(1, replicas)}"
+    (fault, repair) = match rng.below(3) {
+      0 => ("crash {replica}", "restart {replica}")
+      1 => ("partition {name} {replica}", "heal")
+      else => ("lose {rng.below(30)}%", "lose 0%")
+    }
+
+    begins = rng.below(600)
+    script.text += "at {begins} {fault}\n"
+    if rng.below(3) > 0 { script.text += "at {begins + rng.below(600)} {repair}\n" }
+  }
+
+  script
+}
+
+// The rows of the table that has this first heading, each as its words.
+fn rows_of(printed: Str, heading: Str) -> List<List<Str>> {
+  section = printed.split_text("\n\n").first_where(each => each.starts_with(heading))
+    else panic("the table is missing")
+  section.lines()[1..].map(line => line.words().list())
+}
+
+type Row {
+  position: Int,
+  name: Text,
+  words: Text,
+  answer: Text,
+  mode: Text,
+  sent: Int,
+  answered: Int,
+}
+
+fn request_rows(printed: Str) -> List<Row> {
+  rows_of(printed, "position").map(cells => {
+    end = cells.size - 6
+    [answer, mode, sent, "ms", answered, "ms"] = cells[end..] else panic("a row has two times")
+    Row {
+      position: number(cells[0]),
+      name: cells[1],
+      words: cells[2..end].join(" "),
+      answer,
+      mode,
+      sent: number(sent),
+      answered: number(answered),
+    }
+  })
+}
+
+fn number(cell: Str) -> Int { cell.to_int() else panic("the cell isn't a number") }
+
+// The report, and the names of the requests that took effect, in order.
+fn Script.play(self) -> (Text, List<Text>) {
+  plan = workload.parse(@text)
+  names = plan.clients.keys()
+  done = simulator.run(plan)
+  applied = done.nodes.history().entries.map(entry => entry.request.id)
+  (render(done, names, lists_requests: true), applied.map(id => "{names[id.client]}#{id.sequence}"))
+}
+
+test "the printed answers and records are those of one copy that's given the workload's requests" (
+  seed: u32,
+  replicas: FewReplicas,
+) {
+  script = random_script(seed, replicas)
+  (printed, applied) = script.play()
+  expect Set.of(applied).size == applied.size
+
+  var records = Map<Text, Int>(), answers = List<Text>()
+  for name in applied {
+    answers.push(match audit.apply(edit records, script.wishes[name].operation) {
+      :value(value) => "{value}"
+      :missing => "missing"
+      :overflow => "overflow"
+    })
+  }
+
+  rows = request_rows(printed)
+  for row in rows {
+    expect row.name == applied[row.position - 1] and row.answer == answers[row.position - 1]
+    expect row.words == script.wishes[row.name].words
+  }
+
+  expect rows_of(printed, "record").map(cells => cells.join(" "))
+    == records.keys().sorted().map(key => "{key} {records[key]}")
+  expect printed.contains("\n{rows.size} of {script.wishes.size} requests acknowledged")
+  expect printed.contains("may still have changed") == (rows.size < script.wishes.size)
+}
+
+test "the printed times follow the workload and the positions, and give each mode's waits" (
+  seed: u32,
+  replicas: FewReplicas,
+) {
+  script = random_script(seed, replicas)
+  printed = script.play().0
+  rows = request_rows(printed)
+  var free_at = Map<Text, Int>()
+  for index, row in rows {
+    client = row.name.cut('#').0
+    expect row.sent == max(script.wishes[row.name].at, free_at.get(client) else 0)
+    free_at[client] = row.answered
+    expect rows[..index].all(above => above.position < row.position and above.sent < row.answered)
+  }
+
+  for cells in rows_of(printed, "mode") {
+    waits = rows.filter(row => row.mode == cells[0]).map(row => row.answered - row.sent).sorted()
+    expect number(cells[1]) == waits.size
+    expect cells[3..].join(" ") == match waits.last() {
+      some(longest) => "{waits[waits.size / 2]} ms {longest} ms"
+      none => ""
+    }
+  }
+}
+
+test "the records are those of the latest epoch, though a cut-off replica has a longer history" {
+  text = """
+    at 0 partition r1 bob cy
+    at 0 bob put stock 1
+    at 0 cy put orders 1
+    at 0 ann put stock 9
+    """
+  (printed, applied) = Script { text }.play()
+  expect applied == ["ann#1"] and rows_of(printed, "record") == [["stock", "9"]]
+}
