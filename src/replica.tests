@@ -91,6 +91,17 @@ test "a replica that missed some entries, or the start, catches up and then vote
     == [:to_client(7, :receipt(receipt_for(7, majority_epoch, 2, [0, 1])))]
 }
 
+test "a replica takes only the entries that come next, and only in the epoch that it serves" {
+  ordered = history_of([5, 6, 7])
+  var follower = serving(1, majority_epoch, [5])
+  _ = follower.receive(:catch_up(majority_epoch, 2, ordered.entries[2..]), 0)
+  _ = follower.receive(:catch_up(majority_epoch.next(:chain, 0), 1, ordered.entries[1..]), 0)
+  expect follower.history == history_of([5])
+
+  _ = follower.receive(:catch_up(majority_epoch, 0, ordered.entries), 0)
+  expect follower.history == ordered
+}
+
 test "a frozen replica asks for the start only when a request is retried" {
   var replica = Replica(1, 3, window)
   next = chain_epoch.next(:direct, 0)
