@@ -46,5 +46,18 @@ expect_text out '0 of 50 requests acknowledged'
 expect_exit 2 "$PROGRAM" missing
 expect_text err 'no such file or folder'
 
+printf 'at 0 ann get \377\n' > garbled
+expect_exit 2 "$PROGRAM" garbled
+expect_text err "isn't UTF-8"
+
+echo 'at 0 ann get x' > short
+expect_exit 2 "$PROGRAM" short --seed many
+expect_text err --seed
+
+if [ -w /dev/full ]; then
+  expect_exit 3 sh -c '"$PROGRAM" short > /dev/full'
+  expect_text err 'the output is incomplete'
+fi
+
 expect_exit 0 "$PROGRAM" --help
 expect_text out usage
