@@ -53,6 +53,15 @@ pub type Cluster {
   // A request is made only by `submit`, and an acknowledgement is never taken back.
   claim every method except [submit] { identical(@submitted, old @submitted) }
   claim every method { (old @acknowledged).is_prefix_of(@acknowledged) }
+  // Nothing that the cluster does thaws an epoch at any replica, or changes its frozen history.
+  claim every method {
+    @replicas.size == (old @replicas).size and every id, was in old @replicas {
+      node = @replicas[id]
+      not node.promised.is_before(was.promised)
+        and (not node.served.is_before(was.promised)
+          or (node.served == was.served and node.history.entries == was.history.entries))
+    }
+  }
   // A client stops waiting only when it's given the acknowledgement of that very request.
   claim every method {
     @clients.size == (old @clients).size and every id, node in old @clients {
