@@ -225,7 +225,6 @@ pub proof fn freshest_honors(world: World, nodes: [Replica], at: Int, receipt: R
   // A signer has reached the receipt's epoch, so the freshest replica has too.
   signer = nodes[receipt.signers[0]]
   prove not signer.served.is_before(receipt.epoch)
-  prove world.is_possible(receipt)
   if receipt.epoch.mode is :direct {
     // Every replica signed, so the freshest one did.
     quorums_overlap(receipt.signers, [nodes[at].id], world.replicas)

@@ -175,6 +175,8 @@ fn Cluster.deliver_to_replica(edit self, id: ReplicaId, take message: ToReplica,
   proved require if message is :request(_, request) { @submitted.has(request) }
 
   spec earlier = @world
+
+  // This is why the replica can't get a different answer from the leader's.
   proof agreement.truth_can_be_received(earlier, @replicas[id], message)
   sent = @replicas[id].receive(message, now)
   spec before = (old @replicas)[id]

@@ -138,10 +138,6 @@ pub fn Ledger.switches(self) -> List<Switch> {
     invariant 0 <= first <= at and switches.sum(switch => switch.attempts) == first
     invariant at < ranked.size or first == at
     invariant first == ranked.size or is_open_run(ranked, first, at)
-    invariant every switch in switches { pays_for(switch, @attempts.values()) }
-    invariant every switch in switches {
-      any earlier in ranked { shows(switch, earlier) }
-    }
 
     invariant every earlier in ranked[..at] {
       if earlier.start is not none {
@@ -205,16 +201,10 @@ proof fn run_is_paid_for(switch: Switch, all: [Attempt], ranked: [Attempt], firs
   require switch.to == ranked[end - 1].epoch, costs(switch, ranked[first..end])
   claim pays_for(switch, all)
 
-  prove every at, attempt in ranked {
-    leads_up_to(attempt, switch.to, all) == (first <= at < end)
-  } by {
-    if at < first { prove all.has(ranked[first - 1]) }
-  }
+  prove every at, attempt in ranked { leads_up_to(attempt, switch.to, all) == (first <= at < end) }
 
   filter_none(ranked[..first], attempt => leads_up_to(attempt, switch.to, all))
   filter_all(ranked[first..end], attempt => leads_up_to(attempt, switch.to, all))
-  filter_none(ranked[end..], attempt => leads_up_to(attempt, switch.to, all))
-  prove identical(ranked, ranked[..first] + ranked[first..end] + ranked[end..])
   prove identical(
     ranked.filter(attempt => leads_up_to(attempt, switch.to, all)),
     ranked[first..end],

@@ -50,8 +50,6 @@ pub proof fn step_respects(
   require is_step(world, before, message, after, later), is_respected(submitted, world)
   claim is_respected(submitted, later)
 
-  agreement.step_is_sound(world, before, message, after, later)
-  agreement.truths_last(world, later)
   prove every request: RequestId {
     every earlier: Receipt {
       if submitted.came_after(request, earlier) { keeps_beyond(later, request, earlier) }
