@@ -28,5 +28,6 @@ SPEC.md is silent on these, so each has a decision that the owner may want to ch
 - Of two rival switches, the one with the higher epoch number wins. With the same number, majority beats chain and chain beats direct, and then the higher leader wins.
 - Lines for the same millisecond happen in the file's order, before any message that arrives then and any repeat by `times`.
 - A new partition replaces the last. A message is lost if its link is cut, or its recipient is down, when it's sent or when it arrives.
+- A message is counted once, when it's sent, even if it's then lost or doubled. A request that's retried in several of a switch's attempts counts once in that switch.
 - A node's messages to itself are instant, aren't counted, and are lost only if it crashes.
 - The records in the report are those of the longest history in the latest epoch.

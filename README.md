@@ -52,26 +52,33 @@ Settings come first. Times are in milliseconds, up to 1,000,000,000, and `#` sta
 
 ## What's proved
 
-These hold for the code that the simulator runs, with 1 to 99 replicas and any number of clients, however messages are lost, duplicated or reordered and whenever timeouts fire.
+These hold for the nodes that the simulator runs, with 1 to 99 replicas and any number of clients, however messages are lost, duplicated or reordered and whenever timeouts fire.
 
 - An acknowledged request has the same position and answer at every replica that has started a later epoch. No position is acknowledged for two requests, and no request in two positions (`Cluster`).
-- A replica that's told to freeze an epoch does so for good. It never adds to that epoch's history or signs for a request in it again (`Replica.receive`). What it signed earlier may still reach a client afterward.
-- No history has a request twice, and its records and answers are those of applying its requests once each, in order (`History`).
+- A replica that's told to freeze an epoch does so for good. It never adds to that epoch's history or signs for a request in it again (`Replica.receive`, `Cluster`). What it signed earlier may still reach a client afterward.
+- No history has a request twice. Its records and answers are those of a single copy that applies its requests once each, in order. That includes the arithmetic of get, put and add, and overflows (`History`).
+- Every acknowledgement is of a request that a client made, with the operation that it gave. No request is acknowledged twice, a client stops waiting only when its own request is acknowledged, and no history has a request that nobody made (`Cluster`).
+- A request is ordered after all those that were acknowledged, to any client, before it was made (`Cluster`).
+- At every moment, the longest history of the latest epoch has every acknowledged request in its position. Each acknowledged answer is the one that a single copy would give after the requests before it in that history (`Cluster.history`). Those may include requests that weren't acknowledged, which a later switch may still reorder or replace, though never so as to change an acknowledged answer.
+- A replica that applies the leader's entry always gets the leader's position and answer (`History.replay`).
 
-Of the attempts that were recorded, each one that started its mode becomes a switch, and a switch's leader, cause, time and end all come from one attempt (`Ledger.switches`). Recording the attempts and printing the switches are only tested.
+Of the attempts that were recorded, each one that started its mode becomes a switch, and a switch's leader, cause, time and end all come from one attempt. Its counts of messages, entries and retries are those recorded for the attempts that led up to it (`Ledger.switches`).
+
+The proofs stop at the cluster and the ledger. They don't cover the simulator that drives the one and fills the other, or the report that reads them. Nothing proves that any request is acknowledged, or that the program never panics: an index or a count that went out of range would stop it.
 
 ## What's only tested
 
-- That requests are acknowledged at all, once the network settles with a majority in reach.
-- That a request is ordered after all those acknowledged before it was sent, and that a client is answered for the request that it made.
-- The arithmetic of get, put and add.
-- That no switch is dated before the request named in its cause was sent, and that no finished switch is listed after one that began only when it was already over.
-- Which mode is chosen and when, the workload format, the simulated network, and the report with its causes and costs.
+These are tried on generated workloads with faults:
 
-One thing is checked at run time: a replica that applies the leader's entry gets the leader's answer. If it didn't, the program would stop. Nothing proves that the program never panics.
+- That requests are acknowledged at all, once the network settles with a majority in reach.
+- That the workload's requests are the ones that the clients make, and that the printed requests, answers, times, waits and final records are right. The answers and records are compared with a plain map's.
+- The recording and printing of each switch's cause, history and cost, and of each mode's messages. The counts are compared with what a twin of each node sends.
+- That no switch is dated before the request named in its cause was sent, and that no finished switch is listed after one that began only when it was already over.
+
+Which mode is chosen and when, the workload format, the simulated network and the exit codes are tested mostly by examples.
 
 ## The code in src/
 
 - The nodes' rules are in replica and client, with messages, epochs, receipts, handover, history, backlog and monitor. cluster joins the nodes.
-- The proof is in conduct (what a replica may do), worlds (why a handover is safe) and agreement (why each step keeps that so).
+- The proof is in single_copy (what the right answers are), conduct (what a replica may do), worlds (why a handover is safe), agreement (why each step keeps that so), origins (where requests come from) and precedence (why they stay in order).
 - The command is in main, with workload, simulator, network, ledger and report.

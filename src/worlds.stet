@@ -2,8 +2,7 @@
 //
 // A world remembers every history that a replica has had. A receipt is *possible* if each replica
 // in some quorum either holds its entry, or hasn't frozen its epoch and so still could. A history
-// is
-// *safe* for an epoch if it has the entry of every possible receipt from before that epoch.
+// is *safe* for an epoch if it has the entry of every possible receipt from before that epoch.
 //
 // Receipts only ever stop being possible, so a safe history stays safe. What's left is to show that
 // a handover yields a safe one.
