@@ -57,7 +57,7 @@ These hold for the nodes that the simulator runs, with 1 to 99 replicas and any 
 - An acknowledged request has the same position and answer at every replica that has started a later epoch. No position is acknowledged for two requests, and no request in two positions (`Cluster`).
 - A replica that's told to freeze an epoch does so for good. It never adds to that epoch's history or signs for a request in it again (`Replica.receive`, `Cluster`). What it signed earlier may still reach a client afterward.
 - No history has a request twice. Its records and answers are those of a single copy that applies its requests once each, in order. That includes the arithmetic of get, put and add, and overflows (`History`).
-- Every acknowledgement is of a request that a client made, with the operation that it gave. No request is acknowledged twice, a client stops waiting only when its own request is acknowledged, and no history has a request that nobody made (`Cluster`).
+- Every acknowledgement is of a request that a client made, with the operation that it gave. No request is acknowledged twice, a client moves on from a request only once that very request is acknowledged, and no history has a request that nobody made (`Cluster`).
 - A request is ordered after all those that were acknowledged, to any client, before it was made (`Cluster`).
 - At every moment, the longest history of the latest epoch has every acknowledged request in its position. Each acknowledged answer is the one that a single copy would give after the requests before it in that history (`Cluster.history`). Those may include requests that weren't acknowledged, which a later switch may still reorder or replace, though never so as to change an acknowledged answer.
 - A replica that applies the leader's entry always gets the leader's position and answer (`History.replay`).
