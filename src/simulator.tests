@@ -35,6 +35,13 @@ test "a crowd moves to the chain, and no further" (seed: u32) {
   expect done.nodes.replicas.all(each => each.served.mode is :chain and each.served.number == 1)
 }
 
+// The head hears each request twice, and so sends it down the 12 links twice.
+test "doubled messages don't double again at each link of the chain" {
+  done = simulate_text("replicas 12\nat 0 duplicate 100%\nat 0 ann add x 1\nat 0 bob add x 1")
+  expect done.modes() == [:chain] and done.is_complete()
+  expect done.costs.messages_in(:chain) == 2 * (1 + 2 * 12)
+}
+
 test "the crash of any one replica brings the majority mode" {
   done = simulate_text("{crowd}\nat 150 crash r{each(1, 2, 3)}")
   expect done.modes().last_items(2) == [:chain, :majority] and done.timings.size == 60
