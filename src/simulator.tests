@@ -1,7 +1,7 @@
 import random
 import ./audit
 import ./client { Client }
-import ./epochs { Epoch, Mode, first_epoch }
+import ./epochs { Epoch, Mode, ReplicaCount, first_epoch }
 import ./ledger { Cost, Switch }
 import ./messages { Cause }
 import ./replica { Replica }
@@ -151,6 +151,39 @@ test "after a storm of faults, every request has been answered as one copy would
       }
     }
   }
+}
+
+// Any share of each mishap strikes a crowd for a while, and a replica is down for part of that.
+fn noisy_workload(seed: u32, replicas: ReplicaCount) -> Workload {
+  var rng = random.new(seed), text = "seed {seed}\nreplicas {replicas}\n"
+  span = 100 * (replicas + 3)
+  for client in 0..rng.between(2, 5) { text += "at 0 c{client} add x 1 times 6\n" }
+  for mishap in workload.Mishap.all {
+    share = if mishap is :duplicate { rng.below(101) } else { rng.below(2) * rng.below(101) }
+    text += "at {rng.below(span / 4)} {mishap.name} {share}%\nat {span} {mishap.name} 0%\n"
+  }
+
+  replica = "r{rng.between(1, replicas)}"
+  workload.parse("{text}at {rng.below(span)} crash {replica}\nat {span} restart {replica}")
+}
+
+// A try takes at most six rounds of messages: three to switch, and three to be served. One doubled
+// message may get two answers, each doubled in turn, so a round has up to four for each replica.
+test "whatever the network does, each try at a request costs a few messages for each replica" (
+  seed: u32,
+  replicas: ReplicaCount,
+) {
+  var simulation = Simulation(noisy_workload(seed, replicas)), tries = 0
+  while simulation.agenda.pop(is_earlier) is some(next) {
+    (tickets, answered) = (simulation.nodes.next_ticket, simulation.timings.size)
+    simulation.now = next.at
+    simulation.handle(next.event)
+    is_clients_move = next.event is not :arrival(_, _) or simulation.timings.size > answered
+    if is_clients_move and simulation.nodes.next_ticket > tickets { tries += 1 }
+    expect simulation.nodes.next_ticket <= tries * 6 * 4 * replicas
+  }
+
+  expect simulation.is_complete()
 }
 
 // Clients are cut off with a few replicas each, so rival attempts abound. A fault may be for good.
