@@ -21,6 +21,7 @@ SPEC.md is silent on these, so each has a decision that the owner may want to ch
 ## Other rules
 - A client's timeout is (replicas + 3) × the longest delay + 1 ms. Once a request is old, it's an eighth of the request's age, up to an hour.
 - A client complains at its second timeout in an epoch, or its third in the majority mode. It asks the replica after the leader to lead the switch, and the next one at each further timeout.
+- A replica in the chain passes on each retry of a request, but not a second copy of a message that the network doubled.
 - Two clients' requests overlap if they reach the leader less than one timeout apart.
 - The chain gives way to the direct mode after a run of requests that don't overlap. That's 8, or a sixteenth of the history that the epoch inherited if that's more.
 - A majority leader calls the roll after each such number of requests. If every replica answers, it moves to the direct mode if that many in a row didn't overlap, and otherwise to the chain.

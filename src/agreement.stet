@@ -28,7 +28,7 @@ pub spec fn is_true(world: World, envelope: Envelope) -> Bool {
 
 pub spec fn is_true_message(world: World, message: ToReplica) -> Bool {
   match message {
-    :forward(receipt) => is_true_forward(world, receipt)
+    :forward(receipt, _) => is_true_forward(world, receipt)
     :frozen(reply) => world.is_true_reply(reply)
     :start(epoch, start) => {
       world.is_safe(epoch, start.entries)
@@ -62,7 +62,7 @@ pub spec fn describes(world: World, node: Replica) -> Bool {
     })
     and (every reply in node.replies { world.is_true_reply(reply) })
     and every work in node.backlog.held {
-      if work is :forward(receipt) { is_true_forward(world, receipt) }
+      if work is :forward(receipt, _) { is_true_forward(world, receipt) }
     }
 }
 

@@ -1,10 +1,10 @@
 // Work that reached a replica before the history that it builds on.
 import ./epochs { Epoch, ReplicaId }
 import ./history { ClientId, Request }
-import ./messages { Envelope }
+import ./messages { Envelope, Trip }
 import ./receipts { Receipt }
 
-pub type Work = request(Epoch, Request) | forward(Receipt)
+pub type Work = request(Epoch, Request) | forward(Receipt, Trip)
 
 pub type Backlog {
   pub readonly held: List<Work> = [],
@@ -18,14 +18,14 @@ pub type Turn = first_round | new_round | same_round
 pub fn Work.epoch(self) -> Epoch {
   match self {
     :request(epoch, _) => epoch
-    :forward(receipt) => receipt.epoch
+    :forward(receipt, _) => receipt.epoch
   }
 }
 
 fn Work.client(self) -> ClientId {
   match self {
     :request(_, request) => request.id.client
-    :forward(receipt) => receipt.client()
+    :forward(receipt, _) => receipt.client()
   }
 }
 
@@ -49,16 +49,16 @@ pub fn Backlog.release(edit self, replica: ReplicaId) -> List<Envelope> {
   claim every sent in result {
     (sent is :to_replica(_, :request(epoch, request))
         and (old @held).has(Work.request(epoch, request)))
-      or (sent is :to_replica(to, :forward(receipt))
+      or (sent is :to_replica(to, :forward(receipt, trip))
         and to == replica
-        and (old @held).has(Work.forward(receipt)))
+        and (old @held).has(Work.forward(receipt, trip)))
   }
 
   var envelopes = List<Envelope>()
   for work in @held {
     match work {
       :request(epoch, request) => envelopes.push(:to_replica(replica, :request(epoch, request)))
-      :forward(receipt) => envelopes.push(:to_replica(replica, :forward(receipt)))
+      :forward(receipt, trip) => envelopes.push(:to_replica(replica, :forward(receipt, trip)))
     }
   }
 

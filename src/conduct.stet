@@ -13,7 +13,7 @@ import ./replica { Replica }
 pub spec fn can_receive(replica: Replica, message: ToReplica) -> Bool {
   has = replica.history.entries
   match message {
-    :forward(receipt) => {
+    :forward(receipt, _) => {
       receipt.epoch != replica.served
         or receipt.position != has.size
         or can_follow(has, receipt.entry)
@@ -52,7 +52,7 @@ spec fn may_write(before: Replica, message: ToReplica, after: Replica) -> Bool {
         and (after.served.mode is :direct or after.served.leader == after.id)
         and every at in had.size..has.size { has[at].request == request }
     }
-    :forward(receipt) => {
+    :forward(receipt, _) => {
       extends
         and receipt.epoch == after.served
         and receipt.position == had.size
@@ -83,7 +83,7 @@ pub spec fn may_keep(before: Replica, message: ToReplica, after: Replica) -> Boo
   keeps_replies and every work in after.backlog.held {
     before.backlog.held.has(work) or match work {
       :request(_, request) => message is :request(_, given) and given == request
-      :forward(receipt) => message is :forward(given) and given == receipt
+      :forward(receipt, _) => message is :forward(given, _) and given == receipt
     }
   }
 }
@@ -95,11 +95,11 @@ pub spec fn may_send(before: Replica, message: ToReplica, after: Replica, sent: 
     :to_client(_, :receipt(receipt)) => may_sign(before, message, after, receipt)
     :to_replica(_, :request(epoch, request)) =>
       before.backlog.held.has(Work.request(epoch, request))
-    :to_replica(to, :forward(receipt)) => {
+    :to_replica(to, :forward(receipt, trip)) => {
       (may_sign(before, message, after, receipt)
           and receipt.epoch.mode is not :direct
-          and (receipt.epoch.leader == after.id or message is :forward(_)))
-        or (to == after.id and before.backlog.held.has(Work.forward(receipt)))
+          and (receipt.epoch.leader == after.id or message is :forward(_, _)))
+        or (to == after.id and before.backlog.held.has(Work.forward(receipt, trip)))
     }
     :to_replica(_, :frozen(reply)) => {
       reply.replica == after.id
@@ -112,7 +112,7 @@ pub spec fn may_send(before: Replica, message: ToReplica, after: Replica, sent: 
     :to_replica(_, :behind(_, epoch, some(size))) => {
       epoch == after.served
         and size == has.size
-        and message is :forward(given)
+        and message is :forward(given, _)
         and given.epoch == epoch
     }
     :to_replica(_, :catch_up(epoch, from, entries)) => {
@@ -134,7 +134,7 @@ spec fn leads(replica: Replica, epoch: Epoch) -> Bool {
 spec fn may_sign(before: Replica, message: ToReplica, after: Replica, receipt: Receipt) -> Bool {
   if before.has_frozen(receipt.epoch) or receipt.epoch != after.served { return false }
   if receipt.position >= after.history.entries.size { return false }
-  if message is :forward(given) {
+  if message is :forward(given, _) {
     receipt.agrees_with(given)
       and every signer in receipt.signers { signer == after.id or given.signers.has(signer) }
   } else {

@@ -46,7 +46,7 @@ fn purpose(envelope: Envelope) -> Purpose {
       :freeze(epoch, _) => :handover(epoch, 0)
       :frozen(reply) => :handover(reply.next, reply.history.entries.size)
       :start(epoch, shipped) => :handover(epoch, shipped.entries.size)
-      :forward(receipt) => :service(receipt.epoch)
+      :forward(receipt, _) => :service(receipt.epoch)
       :request(epoch, _) | :complaint(_, epoch, _) => :service(epoch)
       :behind(_, epoch, _) | :catch_up(epoch, _, _) => :service(epoch)
       :roll_call(epoch) | :present(_, epoch) => :service(epoch)

@@ -11,9 +11,12 @@ pub type Cause =
   | quiet                      // Requests have stopped overlapping.
   | recovered(is_quiet: Bool)  // Every replica answers again.
 
+// A leader numbers each sending of a receipt, so that a retry can be told from a doubled message.
+pub type Trip = Size
+
 pub type ToReplica =
   | request(Epoch, Request)
-  | forward(Receipt)  // Asks the replica to sign for a request that the leader has ordered.
+  | forward(Receipt, Trip)  // Asks the replica to sign for a request that the leader has ordered.
   | complaint(ClientId, Epoch, Cause)  // Asks the replica to lead a switch out of this epoch.
   | freeze(Epoch, Cause)  // Asks it to abandon every epoch before this one.
   | frozen(FrozenReply)

@@ -4,7 +4,7 @@ import ./conduct
 import ./epochs { Epoch, ReplicaCount, ReplicaId, first_epoch }
 import ./handover { FrozenReply }
 import ./history { ClientId, Entry, History, Request }
-import ./messages { Cause, Envelope, ToReplica, broadcast }
+import ./messages { Cause, Envelope, ToReplica, Trip, broadcast }
 import ./monitor { Monitor }
 import ./receipts { Receipt }
 
@@ -17,6 +17,8 @@ pub type Replica {
   pub readonly replies: List<FrozenReply> = [],  // These are for a switch that it's leading.
   pub readonly backlog: Backlog,
   watcher: Monitor,
+  next_trip: Trip = 0,
+  relayed: Set<Trip> = Set(),  // It has passed these on down the chain that it's serving.
 }
   claim not @promised.is_before(@served)
   claim @replies.all_distinct(reply => reply.replica)
@@ -47,7 +49,7 @@ pub fn Replica.receive(edit self, take message: ToReplica, now: Int) -> List<Env
 
   match take message {
     :request(epoch, request) => @on_request(epoch, request, now)
-    :forward(receipt) => @on_forward(receipt)
+    :forward(receipt, trip) => @on_forward(receipt, trip)
     :complaint(client, epoch, cause) => @on_complaint(client, epoch, cause)
     :freeze(next, _) => @on_freeze(next)
     :frozen(reply) => @on_frozen(reply)
@@ -68,36 +70,40 @@ fn Replica.on_request(edit self, epoch: Epoch, request: Request, now: Int) -> Li
 
   known = @history.entries.size
   position = @history.execute(request)
-  sent = @pass_on(Receipt(epoch, position, @history.entries[position], @id))
+  sent = @pass_on(Receipt(epoch, position, @history.entries[position], @id), @next_trip)
+  @next_trip += 1
   if position < known { return sent }
 
   @watcher.note_request(request.id.client, now)
   sent + @seek_quicker_mode()
 }
 
-fn Replica.on_forward(edit self, take receipt: Receipt) -> List<Envelope> {
-  proved require conduct.can_receive(self, :forward(receipt))
+fn Replica.on_forward(edit self, take receipt: Receipt, trip: Trip) -> List<Envelope> {
+  proved require conduct.can_receive(self, :forward(receipt, trip))
 
   if @has_frozen(receipt.epoch) { return [@redirect(receipt.client())] }
   if receipt.epoch != @served or receipt.position > @history.entries.size {
-    return @defer(:forward(receipt))
+    return @defer(:forward(receipt, trip))
   }
+
+  // Any link may double a message, so passing on every copy would multiply them down the chain.
+  if receipt.epoch.mode is :chain and not @relayed.add(trip) { return [] }
 
   if receipt.position == @history.entries.size { @history.replay(receipt.entry) }
   receipt.sign(@id)
-  @pass_on(receipt)
+  @pass_on(receipt, trip)
 }
 
 // The modes differ in where a signed receipt goes next. The chain runs from the leader through the
 // replicas in the order of their ids, wrapping around.
-fn Replica.pass_on(self, receipt: Receipt) -> List<Envelope> {
+fn Replica.pass_on(self, receipt: Receipt, trip: Trip) -> List<Envelope> {
   leader = receipt.epoch.leader
   next = (@id + 1) % @replicas
   reply: List<Envelope> = [:to_client(receipt.client(), :receipt(receipt))]
   match receipt.epoch.mode {
     :direct => reply
-    :chain => if next == leader { reply } else { [:to_replica(next, :forward(receipt))] }
-    :majority => if @id == leader { reply + @tell_others(:forward(receipt)) } else { reply }
+    :chain => if next == leader { reply } else { [:to_replica(next, :forward(receipt, trip))] }
+    :majority => if @id == leader { reply + @tell_others(:forward(receipt, trip)) } else { reply }
   }
 }
 
@@ -160,6 +166,7 @@ fn Replica.on_start(edit self, epoch: Epoch, take history: History) -> List<Enve
   @watcher.restart(history.entries.size)
   @history = history
   @replies.clear()
+  @relayed.clear()
   @backlog.release(@id)
 }
 

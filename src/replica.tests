@@ -18,10 +18,26 @@ test "in the direct mode, any replica answers the client at once" {
 test "in the chain, a request goes from the head to the tail, which answers" {
   var head = serving(0, chain_epoch, []), tail = serving(2, chain_epoch, [])
   expect head.receive(:request(chain_epoch, request_from(7)), 0)
-    == [:to_replica(1, :forward(receipt_for(7, chain_epoch, 0, [0])))]
+    == [:to_replica(1, :forward(receipt_for(7, chain_epoch, 0, [0]), 0))]
   expect tail.receive(:request(chain_epoch, request_from(7)), 0) == []
-  expect tail.receive(:forward(receipt_for(7, chain_epoch, 0, [0, 1])), 0)
+  expect tail.receive(:forward(receipt_for(7, chain_epoch, 0, [0, 1]), 0), 0)
     == [:to_client(7, :receipt(receipt_for(7, chain_epoch, 0, [0, 1, 2])))]
+}
+
+test "the chain passes on a retry, even out of order, but not a doubled message" {
+  var head = serving(0, chain_epoch, []), middle = serving(1, chain_epoch, [])
+  first = head.receive(:request(chain_epoch, request_from(7)), 0)[0]
+  retry = head.receive(:request(chain_epoch, request_from(7)), 0)[0]
+  signed = receipt_for(7, chain_epoch, 0, [0, 1])
+  expect middle.open(retry) == [:to_replica(2, :forward(signed, 1))]
+  expect middle.open(first) == [:to_replica(2, :forward(signed, 0))]
+  expect middle.open(first) == [] and middle.open(retry) == []
+
+  // The next chain's head has numbers of its own.
+  later = chain_epoch.next(:chain, 2)
+  _ = middle.receive(:start(later, history_of([7])), 0)
+  expect middle.receive(:forward(receipt_for(7, later, 0, [2, 0]), 0), 0)
+    == [:to_client(7, :receipt(receipt_for(7, later, 0, [2, 0, 1])))]
 }
 
 test "in the majority mode, the leader votes and asks the others to" {
@@ -29,8 +45,8 @@ test "in the majority mode, the leader votes and asks the others to" {
   vote = receipt_for(7, majority_epoch, 0, [0])
   expect leader.receive(:request(majority_epoch, request_from(7)), 0) == [
     :to_client(7, :receipt(vote)),
-    :to_replica(1, :forward(vote)),
-    :to_replica(2, :forward(vote)),
+    :to_replica(1, :forward(vote, 0)),
+    :to_replica(2, :forward(vote, 0)),
   ]
 }
 
@@ -39,7 +55,7 @@ test "a frozen replica redirects work, and signs for none" {
   _ = replica.receive(:freeze(majority_epoch, crowded), 0)
   redirect = Envelope.to_client(7, :redirect(majority_epoch))
   expect replica.receive(:request(chain_epoch, request_from(7)), 0) == [redirect]
-  expect replica.receive(:forward(receipt_for(7, chain_epoch, 0, [0])), 0) == [redirect]
+  expect replica.receive(:forward(receipt_for(7, chain_epoch, 0, [0]), 0), 0) == [redirect]
   expect replica.history.entries.is_empty()
 }
 
@@ -68,7 +84,7 @@ test "a leader starts its epoch once, when a majority has frozen" {
 test "a request that's retried across a switch keeps its position" {
   var head = serving(0, chain_epoch, [7, 8])
   expect head.receive(:request(chain_epoch, request_from(7)), 0)
-    == [:to_replica(1, :forward(receipt_for(7, chain_epoch, 0, [0])))]
+    == [:to_replica(1, :forward(receipt_for(7, chain_epoch, 0, [0]), 0))]
   expect head.history.records.get("stock") == 2
 }
 
@@ -82,8 +98,8 @@ fn Replica.open(edit self, envelope: Envelope) -> List<Envelope> {
 test "a replica that missed some entries, or the start, catches up and then votes" {
   var leader = serving(0, majority_epoch, [5, 6, 7, 8])
   var follower = each(serving(1, majority_epoch, [5]), Replica(1, 3, window))
-  asked = follower.receive(:forward(receipt_for(7, majority_epoch, 2, [0])), 0)
-  expect follower.receive(:forward(receipt_for(8, majority_epoch, 3, [0])), 0) == []
+  asked = follower.receive(:forward(receipt_for(7, majority_epoch, 2, [0]), 0), 0)
+  expect follower.receive(:forward(receipt_for(8, majority_epoch, 3, [0]), 1), 0) == []
 
   released = follower.open(leader.open(asked[0])[0])
   expect follower.history == leader.history and released.size == 2

@@ -373,7 +373,7 @@ fn as_handover(envelope: Envelope) -> (Epoch, Int)? {
 // The mode of any other message.
 fn service_mode(envelope: Envelope) -> Mode? {
   match envelope {
-    :to_client(_, :receipt(receipt)) | :to_replica(_, :forward(receipt)) => receipt.epoch.mode
+    :to_client(_, :receipt(receipt)) | :to_replica(_, :forward(receipt, _)) => receipt.epoch.mode
     :to_replica(_, :request(epoch, _) | :complaint(_, epoch, _) | :catch_up(epoch, _, _)) =>
       epoch.mode
     :to_replica(_, :behind(_, epoch, _) | :roll_call(epoch) | :present(_, epoch)) => epoch.mode
