@@ -61,6 +61,13 @@ test "the majority mode lasts until the replica is back" {
   expect simulate_text("at 0 crash r2\n{crowd}\nat 150 restart r2").modes() == [:majority, :chain]
 }
 
+test "a crowd doesn't keep the majority mode going once the replica is back" {
+  var text = "replicas 25\ndelay 1 50\nat 0 crash r3\nat 0 ann get x\nat 6000 restart r3\n"
+  for client in 0..100 { text += "at 6000 c{client} add x 1 times 20\n" }
+  modes = simulate_text(text).nodes.acknowledged.map(receipt => receipt.epoch.mode)
+  expect modes.count(mode => mode is :chain) > 1500
+}
+
 test "without a majority the run ends, with nothing acknowledged" {
   done = simulate_text("at 0 {each("partition ann r1", "lose 100%")}\nat 0 ann add x 1 times 2")
   expect done.requests == 2 and done.timings == []
