@@ -109,6 +109,50 @@ test "failed attempts are charged to the switch that they lead up to" {
   expect slow.start is some(start) and 900 < slow.began_at < start.at
 }
 
+type SpareReplicas = Int where 3 <= it <= 25
+
+// r1 is down from the start, and is back at `back_at`, when a crowd of any size has just begun.
+type Outage { text: Text, most_delay: Int, back_at: Int }
+
+fn crowded_outage(seed: u32, replicas: SpareReplicas) -> Outage {
+  var rng = random.new(seed)
+  most_delay = rng.between(1, 60)
+  crowd_at = 4 * (replicas + 3) * (most_delay + 1)
+  back_at = crowd_at + rng.below(4 * most_delay)
+  var text = "seed {seed}\nreplicas {replicas}\ndelay 1 {most_delay}\n"
+  text += "at 0 crash r1\nat 0 ann get x\nat {back_at} restart r1\n"
+  clients = rng.between(1, 80)
+  for client in 0..clients {
+    text += "at {crowd_at} c{client} get x times {6 + 30 / clients}\n"
+  }
+
+  Outage { text, most_delay, back_at }
+}
+
+fn Simulation.recoveries(self) -> List<Switch> {
+  @costs.switches().filter(switch => switch.cause is :recovered(_))
+}
+
+test "once every replica is back, recovery waits for only eight requests and a round trip" (
+  seed: u32,
+  replicas: SpareReplicas,
+) {
+  outage = crowded_outage(seed, replicas)
+  done = simulate_text(outage.text)
+  later = done.timings.filter(timing => timing.sent_at >= outage.back_at)
+  [recovery] = done.recoveries() else panic("expected one recovery")
+  expect outage.back_at < recovery.began_at <= later[7].acknowledged_at + 2 * outage.most_delay
+}
+
+test "there's no recovery if another replica goes down as the first comes back" (
+  seed: u32,
+  replicas: SpareReplicas,
+) {
+  outage = crowded_outage(seed, replicas)
+  done = simulate_text("{outage.text}at {outage.back_at} crash r{replicas}")
+  expect done.is_complete() and done.recoveries() == []
+}
+
 type FewReplicas = Int where 1 <= it <= 7
 
 // Faults strike for three seconds. After that, only a minority of the replicas stays down.
