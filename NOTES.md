@@ -24,7 +24,7 @@ SPEC.md is silent on these, so each has a decision that the owner may want to ch
 - A replica in the chain passes on each retry of a request, but not a second copy of a message that the network doubled.
 - Two clients' requests overlap if they reach the leader less than one timeout apart.
 - The chain gives way to the direct mode after a run of requests that don't overlap. That's 8, or a sixteenth of the history that the epoch inherited if that's more.
-- A majority leader calls the roll after each such number of requests. If every replica answers, it moves to the direct mode if that many in a row didn't overlap, and otherwise to the chain.
+- A majority leader calls the roll after each such number of requests. If every replica answers the same call, even after the next has gone out, it moves to the direct mode if that many in a row didn't overlap, and otherwise to the chain.
 - An idle service starts no switch.
 - Of two rival switches, the one with the higher epoch number wins. With the same number, majority beats chain and chain beats direct, and then the higher leader wins.
 - Lines for the same millisecond happen in the file's order, before any message that arrives then and any repeat by `times`.

@@ -49,7 +49,7 @@ fn purpose(envelope: Envelope) -> Purpose {
       :forward(receipt, _) => :service(receipt.epoch)
       :request(epoch, _) | :complaint(_, epoch, _) => :service(epoch)
       :behind(_, epoch, _) | :catch_up(epoch, _, _) => :service(epoch)
-      :roll_call(epoch) | :present(_, epoch) => :service(epoch)
+      :roll_call(epoch, _) | :present(_, epoch, _) => :service(epoch)
     }
   }
 }

@@ -14,6 +14,9 @@ pub type Cause =
 // A leader numbers each sending of a receipt, so that a retry can be told from a doubled message.
 pub type Trip = Size
 
+// A leader numbers its roll calls, since several may be under way at once.
+pub type Roll = Size
+
 pub type ToReplica =
   | request(Epoch, Request)
   | forward(Receipt, Trip)  // Asks the replica to sign for a request that the leader has ordered.
@@ -23,8 +26,8 @@ pub type ToReplica =
   | start(Epoch, History)
   | behind(ReplicaId, Epoch, Size?)     // This is its history's size, if it has started the epoch.
   | catch_up(Epoch, Size, List<Entry>)  // These are the leader's entries from this position on.
-  | roll_call(Epoch)
-  | present(ReplicaId, Epoch)
+  | roll_call(Epoch, Roll)
+  | present(ReplicaId, Epoch, Roll)
 
 pub type ToClient =
   | receipt(Receipt)

@@ -1,6 +1,7 @@
 // What a leader watches for, so that it can return to a quicker mode. Safety never depends on it.
 import ./epochs { ReplicaCount, ReplicaId }
 import ./history { ClientId }
+import ./messages { Roll }
 
 const least_stay = 8
 
@@ -14,7 +15,7 @@ pub type Monitor {
   requests: Size = 0,
   quiet_streak: Size = 0,
   latest: (ClientId, Int)? = none,
-  present: Set<ReplicaId> = Set(),
+  present: Map<Roll, Set<ReplicaId>> = Map(),
 }
 
 pub fn Monitor.new(window: Int) -> Monitor { Monitor { window } }
@@ -32,17 +33,21 @@ pub fn Monitor.note_request(edit self, client: ClientId, now: Int) {
 
 pub fn Monitor.is_quiet(self) -> Bool { @quiet_streak >= @stay }
 
-// Returns true if it's time to ask which replicas are there, and then forgets the earlier answers.
-pub fn Monitor.begin_roll_call(edit self) -> Bool {
-  if @requests % @stay != 0 { return false }
-  @present.clear()
-  true
+// Returns the roll call's number, if it's time to ask which replicas are there.
+pub fn Monitor.due_roll(self) -> Roll? {
+  if @requests % @stay == 0 { @requests / @stay } else { none }
 }
 
-// Returns true if every replica has now answered.
-pub fn Monitor.note_present(edit self, replica: ReplicaId, replicas: ReplicaCount) -> Bool {
-  @present.add(replica)
-  @present.size == replicas
+// Returns true if every replica has now answered this roll call.
+pub fn Monitor.note_present(
+  edit self,
+  replica: ReplicaId,
+  roll: Roll,
+  replicas: ReplicaCount,
+) -> Bool {
+  edit present = @present.get_or_insert(roll, Set())
+  present.add(replica)
+  present.size == replicas
 }
 
 test "a longer history needs a longer quiet spell, and an overlap starts it again" {
@@ -56,4 +61,12 @@ test "a longer history needs a longer quiet spell, and an overlap starts it agai
   }
 
   expect watcher.is_quiet()
+}
+
+test "an answer counts once, and only for its own roll call, however late it comes" {
+  var watcher = Monitor(10)
+  expect not watcher.note_present(0, roll: 1, replicas: 2)
+  expect not watcher.note_present(0, roll: 1, replicas: 2)
+  expect not watcher.note_present(1, roll: 2, replicas: 2)
+  expect watcher.note_present(1, roll: 1, replicas: 2)
 }

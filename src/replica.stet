@@ -4,7 +4,7 @@ import ./conduct
 import ./epochs { Epoch, ReplicaCount, ReplicaId, first_epoch }
 import ./handover { FrozenReply }
 import ./history { ClientId, Entry, History, Request }
-import ./messages { Cause, Envelope, ToReplica, Trip, broadcast }
+import ./messages { Cause, Envelope, Roll, ToReplica, Trip, broadcast }
 import ./monitor { Monitor }
 import ./receipts { Receipt }
 
@@ -56,8 +56,8 @@ pub fn Replica.receive(edit self, take message: ToReplica, now: Int) -> List<Env
     :start(epoch, history) => @on_start(epoch, history)
     :behind(replica, epoch, size) => @on_behind(replica, epoch, size)
     :catch_up(epoch, from, entries) => @on_catch_up(epoch, from, entries)
-    :roll_call(epoch) => [:to_replica(epoch.leader, :present(@id, epoch))]
-    :present(replica, epoch) => @on_present(replica, epoch)
+    :roll_call(epoch, roll) => [:to_replica(epoch.leader, :present(@id, epoch, roll))]
+    :present(replica, epoch, roll) => @on_present(replica, epoch, roll)
   }
 }
 
@@ -117,16 +117,16 @@ fn Replica.seek_quicker_mode(edit self) -> List<Envelope> {
   match @served.mode {
     :direct => []
     :chain => if @watcher.is_quiet() { @lead_switch(@served, :quiet) } else { [] }
-    :majority => if @watcher.begin_roll_call() {
-      broadcast(@replicas, :roll_call(@served))
+    :majority => if @watcher.due_roll() is some(roll) {
+      broadcast(@replicas, :roll_call(@served, roll))
     } else {
       []
     }
   }
 }
 
-fn Replica.on_present(edit self, replica: ReplicaId, epoch: Epoch) -> List<Envelope> {
-  if @has_frozen(epoch) or not @watcher.note_present(replica, @replicas) { return [] }
+fn Replica.on_present(edit self, replica: ReplicaId, epoch: Epoch, roll: Roll) -> List<Envelope> {
+  if @has_frozen(epoch) or not @watcher.note_present(replica, roll, @replicas) { return [] }
   @lead_switch(epoch, :recovered(@watcher.is_quiet()))
 }
 

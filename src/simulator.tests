@@ -427,7 +427,8 @@ fn service_mode(envelope: Envelope) -> Mode? {
     :to_client(_, :receipt(receipt)) | :to_replica(_, :forward(receipt, _)) => receipt.epoch.mode
     :to_replica(_, :request(epoch, _) | :complaint(_, epoch, _) | :catch_up(epoch, _, _)) =>
       epoch.mode
-    :to_replica(_, :behind(_, epoch, _) | :roll_call(epoch) | :present(_, epoch)) => epoch.mode
+    :to_replica(_, :behind(_, epoch, _) | :roll_call(epoch, _) | :present(_, epoch, _)) =>
+      epoch.mode
     else => none
   }
 }
