@@ -68,6 +68,20 @@ test "a crowd doesn't keep the majority mode going once the replica is back" {
   expect modes.count(mode => mode is :chain) > 1500
 }
 
+// The timeout is 85 ms, and all nine of bob's requests reach the leader within 73 ms of cy's.
+test "a run of one client's requests isn't quiet if they all overlap another's" {
+  done = simulate_text("""
+    replicas 25
+    delay 3 3
+    at 0 crash r3
+    at 0 ann get x times 7
+    at 1000 cy get x
+    at 1001 bob get x times 9
+    at 1030 restart r3
+    """)
+  expect done.recoveries().map(switch => switch.cause) == [:recovered(is_quiet: false)]
+}
+
 test "without a majority the run ends, with nothing acknowledged" {
   done = simulate_text("at 0 {each("partition ann r1", "lose 100%")}\nat 0 ann add x 1 times 2")
   expect done.requests == 2 and done.timings == []
