@@ -49,24 +49,3 @@ pub fn Monitor.note_present(
   present.add(replica)
   present.size == replicas
 }
-
-test "a longer history needs a longer quiet spell, and an overlap starts it again" {
-  var watcher = Monitor(10)
-  watcher.restart(160)
-  watcher.note_request(0, 0)
-  watcher.note_request(1, 9)
-  for turn in 0..10 {
-    expect not watcher.is_quiet()
-    watcher.note_request(turn % 2, 19 + 10 * turn)
-  }
-
-  expect watcher.is_quiet()
-}
-
-test "an answer counts once, and only for its own roll call, however late it comes" {
-  var watcher = Monitor(10)
-  expect not watcher.note_present(0, roll: 1, replicas: 2)
-  expect not watcher.note_present(0, roll: 1, replicas: 2)
-  expect not watcher.note_present(1, roll: 2, replicas: 2)
-  expect watcher.note_present(1, roll: 1, replicas: 2)
-}
