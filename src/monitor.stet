@@ -15,6 +15,7 @@ pub type Monitor {
   requests: Size = 0,
   quiet_streak: Size = 0,
   latest: (ClientId, Int)? = none,
+  other_client_at: Int? = none,  // This is when a client other than the latest last had a request.
   present: Map<Roll, Set<ReplicaId>> = Map(),
 }
 
@@ -25,7 +26,8 @@ pub fn Monitor.restart(edit self, inherited: Size) {
 }
 
 pub fn Monitor.note_request(edit self, client: ClientId, now: Int) {
-  overlaps = @latest is some((other, at)) and other != client and now - at < @window
+  if @latest is some((other, at)) and other != client { @other_client_at = at }
+  overlaps = @other_client_at is some(at) and now - at < @window
   @quiet_streak = if overlaps { 0 } else { @quiet_streak + 1 }
   @latest = (client, now)
   @requests += 1
