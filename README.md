@@ -71,11 +71,13 @@ The proofs stop at the cluster and the ledger. They don't cover the simulator th
 These are tried on generated workloads with faults:
 
 - That requests are acknowledged at all, once the network settles with a majority in reach.
+- That each try at a request costs only a few messages for each replica, however many are doubled.
+- That the majority mode ends soon after every replica is back, even under a crowd, and doesn't give way to a quicker mode while one stays down.
 - That the workload's requests are the ones that the clients make, and that the printed requests, answers, times, waits and final records are right. The answers and records are compared with a plain map's.
 - The recording and printing of each switch's cause, history and cost, and of each mode's messages. The counts are compared with what a twin of each node sends.
 - That no switch is dated before the request named in its cause was sent, and that no finished switch is listed after one that began only when it was already over.
 
-Which mode is chosen and when, the workload format, the simulated network and the exit codes are tested mostly by examples.
+What counts as quiet is compared with a slow model. Otherwise, which mode is chosen and when, the workload format, the simulated network and the exit codes are tested mostly by examples.
 
 ## The code in src/
 

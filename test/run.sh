@@ -43,6 +43,13 @@ echo 'at 0 crash r99' >> wide
 expect_exit 1 "$PROGRAM" < wide
 expect_text out '0 of 50 requests acknowledged'
 
+# The longest chain carries 2,000 requests with every message doubled.
+printf 'replicas 99\nat 0 duplicate 100%%\n' > doubled
+for client in ann bob; do echo "at 0 $client add balance 1 times 1000" >> doubled; done
+expect_exit 0 "$PROGRAM" doubled
+expect_text out 'direct -> chain'
+expect_text out 'balance   2000'
+
 expect_exit 2 "$PROGRAM" missing
 expect_text err 'no such file or folder'
 
