@@ -26,13 +26,17 @@ The first report begins:
 
 A switch may take several attempts. Its time, leader and cause all belong to the one that started the new mode, and the time is that of the attempt's first freeze. A switch that says `never finished` shows the attempt that would have won over the others.
 
-A switch's cost is the time from that freeze until its leader starts the new mode; its freezes, replies, starts and redirects; the entries of history that those carried; and the requests that had to be sent again in the new mode. Attempts that failed count in the next switch's messages, entries and retries, but not in its milliseconds. Its cost then ends like `, over 2 attempts, the first at 41 ms`, giving the earliest freeze among them all.
+A switch's cost is the time from that freeze until its leader starts the new mode; its freezes, replies, starts and redirects; the entries of history that those carried; and the requests that had to be sent again in the new mode. Attempts that failed count in a switch's messages, entries and retries, but not in its milliseconds. Its cost then ends like `, over 2 attempts, the first at 41 ms`, giving the earliest freeze among them all.
+
+A failed attempt is charged to the next switch in the order of epochs, which isn't always the next in time. So a replica that was cut off and missed a switch can add to that switch's cost long afterward, by trying to make the same switch itself.
 
 Switches are listed in the order in which histories were handed on. So two rivals that were under way at once may show their times out of order. A switch that never finished is listed last, however early it began.
 
 The report ends with each mode's requests, other messages and waits, and the final records. `--requests` lists each acknowledged request with its position and answer. The same workload and seed always give the same run.
 
-It exits with 0 if every request was acknowledged, 1 if some weren't, 2 for a bad workload or option, and 3 if output was lost.
+It exits with 0 if every request was acknowledged, 1 if some weren't, 2 for a bad workload or option, and 3 if output was lost. A closed pipe ends it with 141.
+
+The whole run is kept in memory, which takes about 1 GB for a million requests on three replicas. Every switch copies whole histories, so a long run with heavy loss is slow.
 
 ## Workloads
 
@@ -62,7 +66,7 @@ These hold for the nodes that the simulator runs, with 1 to 99 replicas and any 
 - At every moment, the longest history of the latest epoch has every acknowledged request in its position. Each acknowledged answer is the one that a single copy would give after the requests before it in that history (`Cluster.history`). Those may include requests that weren't acknowledged, which a later switch may still reorder or replace, though never so as to change an acknowledged answer.
 - A replica that applies the leader's entry always gets the leader's position and answer (`History.replay`).
 
-Of the attempts that were recorded, each one that started its mode becomes a switch, and a switch's leader, cause, time and end all come from one attempt. Its counts of messages, entries and retries are those recorded for the attempts that led up to it (`Ledger.switches`).
+Of the attempts that were recorded, each one that started its mode becomes a switch, and a switch's leader, cause, time and end all come from one attempt. Its counts of messages, entries and retries are those recorded for that attempt and for the failed ones just before it in the order of epochs, whenever they were made (`Ledger.switches`).
 
 The proofs stop at the cluster and the ledger. They don't cover the simulator that drives the one and fills the other, or the report that reads them. Nothing proves that any request is acknowledged, or that the program never panics: an index or a count that went out of range would stop it.
 

@@ -91,6 +91,7 @@ spec fn shows(switch: Switch, attempt: Attempt) -> Bool {
 }
 
 // An attempt leads up to the first one after it that started its mode, or else to the last of all.
+// That goes by their epochs, and not by when they began.
 spec fn leads_up_to(attempt: Attempt, to: Epoch, all: [Attempt]) -> Bool {
   not to.is_before(attempt.epoch) and every other in all {
     other.start is none or other.epoch.is_before(attempt.epoch) or not other.epoch.is_before(to)

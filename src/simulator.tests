@@ -123,6 +123,19 @@ test "failed attempts are charged to the switch that they lead up to" {
   expect slow.start is some(start) and 900 < slow.began_at < start.at
 }
 
+// r1 misses the switch at 41 ms, and tries to make it again when bob complains five seconds later.
+test "a cut-off replica's late attempt is charged to the switch that it missed" {
+  done = simulate_text("""
+    delay 3 3
+    at 0 partition r1 bob
+    at 0 ann add x 1
+    at 5000 bob get x
+    at 5100 heal
+    """)
+  [missed] = done.costs.switches() else panic("expected one switch")
+  expect missed.start?.at == 47 and missed.attempts == 2 and missed.cost.messages == 15
+}
+
 type SpareReplicas = Int where 3 <= it <= 25
 
 // r1 is down from the start, and is back at `back_at`, when a crowd of any size has just begun.
