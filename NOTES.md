@@ -2,13 +2,7 @@
 
 ## Open questions
 SPEC.md is silent on these, so each has a decision that the owner may want to change.
-- **Can a replica lie, or lose its disk?** No. A crashed replica hears nothing until it restarts, and then has all that it had before.
-- **Does the service ever go back to a quicker mode?** Yes, since it's only "sometimes" crowded or missing a node. It leaves the chain when requests stop overlapping, and the majority mode when every replica answers again.
-- **May a request that was never acknowledged take effect?** Yes, at most once. A client that gives up can't tell whether it did.
-- **Does a client wait for ever?** No, so that every run ends. It gives up at the 200th timeout of one request after the workload's last fault line, and doesn't send its remaining requests. Lasting heavy loss, such as 60%, can bring that about even with every replica up.
-- **Are there checkpoints?** No. A switch ships whole histories, so its cost grows with the run. Where switches keep coming, as with 30% loss, twice the requests take at least four times as long to simulate.
 - **Is there a limit on the number of requests?** Only a billion to a line, which is far more than fits in memory. A workload that's too large isn't refused, and runs until memory is gone.
-- **Which switch pays for a failed attempt that began after a later epoch had started?** The next in the order of epochs, though it was already over. The alternative is the next in time, or an entry of its own that says `never finished`.
 - **Does `times` without `every` queue all of its requests at once?** No. The first is queued in its line's turn, and the rest after that millisecond's other lines. So `at 0 ann put x 1 times 2` followed by `at 0 ann put x 2` leaves x at 1. The alternative is the file's order, which leaves 2.
 
 ## Rules that must always hold
@@ -20,8 +14,13 @@ SPEC.md is silent on these, so each has a decision that the owner may want to ch
 6. Every switch is reported, with its cause and its cost.
 7. No switch is dated before the request named in its cause was sent.
 8. No finished switch is listed after one that began only when it was already over.
+9. A finished switch's cost says `the last at` exactly when it pays for an attempt that began after it was over.
 
 ## Other rules
+- A replica may crash, but never lies or loses its disk.
+- A request that was never acknowledged may take effect, at most once. A client that gives up can't tell whether it did.
+- A client gives up at the 200th timeout of one request after the workload's last fault line, and doesn't send its remaining requests. Lasting heavy loss, such as 60%, can bring that about even with every replica up.
+- There are no checkpoints, so a switch's cost grows with the run. Where switches keep coming, as with 30% loss, twice the requests take at least four times as long to simulate.
 - A client's timeout is (replicas + 3) × the longest delay + 1 ms. Once a request is old, it's an eighth of the request's age, up to an hour.
 - A client complains at its second timeout in an epoch, or its third in the majority mode. It asks the replica after the leader to lead the switch, and the next one at each further timeout.
 - A replica in the chain passes on each retry of a request, but not a second copy of a message that the network doubled.
