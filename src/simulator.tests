@@ -29,6 +29,11 @@ test "a lone client stays in the direct mode, at two delays a request" {
     == [Timing { sent_at: 10, acknowledged_at: 16 }, Timing { sent_at: 16, acknowledged_at: 22 }]
 }
 
+test "a later put overwrites all of an earlier line's repeats" {
+  done = simulate_text("at 0 ann put x 1 times 2\nat 0 ann put x 2")
+  expect done.nodes.history().records["x"] == 2
+}
+
 test "a crowd moves to the chain, and no further" (seed: u32) {
   done = simulate_text("seed {seed}\nreplicas {each(3, 5)}\n{crowd}")
   expect done.timings.size == 60
