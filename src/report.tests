@@ -167,3 +167,54 @@ test "the records are those of the latest epoch, though a cut-off replica has a 
   (printed, applied) = Script { text }.play()
   expect applied == ["ann#1"] and rows_of(printed, "record") == [["stock", "9"]]
 }
+
+// One workload in two spellings: with `times`, and with each repeat on a line of its own.
+type Spellings { repeated: Text, written_out: Text }
+
+fn Spellings.add(edit self, line: Str) {
+  @repeated += line
+  @written_out += line
+}
+
+// The lines are in no order, and their times are so close that repeats keep falling in the same
+// millisecond as other requests, faults, messages and timeouts.
+fn random_spellings(seed: u32, replicas: FewReplicas) -> Spellings {
+  var rng = random.new(seed), both = Spellings { repeated: "", written_out: "" }
+  both.add("seed {seed}\nreplicas {replicas}\ndelay 1 {rng.between(1, 3)}\n")
+  for _ in 0..rng.between(1, 14) {
+    (at, name) = (rng.below(12), ["ann", "bob", "cy"][rng.below(3)])
+    if rng.below(3) == 0 {
+      both.add("at {at} {random_fault(edit rng, replicas)}\n")
+      continue
+    }
+
+    request = "{name} {wish(edit rng, at).words}"
+    (times, interval) = (rng.between(1, 10), rng.below(2) * rng.below(8))
+    pace = if interval == 0 and rng.below(2) == 0 { "" } else { " every {interval}" }
+    both.repeated += "at {at} {request} times {times}{pace}\n"
+    for repeat in 0..times {
+      both.written_out += "at {at + repeat * interval} {request}\n"
+    }
+  }
+
+  both
+}
+
+fn random_fault(edit rng: random.Rng, replicas: FewReplicas) -> Text {
+  replica = "r{rng.between(1, replicas)}"
+  match rng.below(6) {
+    0 => "crash {replica}"
+    1 => "restart {replica}"
+    2 => "partition {replica}"
+    3 => "heal"
+    else => "{workload.Mishap.all[rng.below(3)].name} {rng.below(40)}%"
+  }
+}
+
+test "the report is the same whether repeats use `times` or are written out" (
+  seed: u32,
+  replicas: FewReplicas,
+) {
+  both = random_spellings(seed, replicas)
+  expect Script { text: both.repeated }.play() == Script { text: both.written_out }.play()
+}
