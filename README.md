@@ -54,6 +54,8 @@ Settings come first. Times are in milliseconds, up to 1,000,000,000, and `#` sta
 | `at 50 partition r1 ann`, `at 90 heal` | These nodes can reach only each other in between. |
 | `at 0 lose 5%`, `at 0 duplicate 5%`, `at 0 stall 5%` | From then on, this share of messages is lost, doubled, or delivered late and out of order. |
 
+Lines for the same millisecond happen in the file's order. A line with `times` acts exactly as that many lines would, written in its place, each with its own time.
+
 ## What's proved
 
 These hold for the nodes that the simulator runs, with 1 to 99 replicas and any number of clients, however messages are lost, duplicated or reordered and whenever timeouts fire.
@@ -78,6 +80,7 @@ These are tried on generated workloads with faults:
 - That each try at a request costs only a few messages for each replica, however many are doubled.
 - That the majority mode ends soon after every replica is back, even under a crowd, and doesn't give way to a quicker mode while one stays down.
 - That the workload's requests are the ones that the clients make, and that the printed requests, answers, times, waits and final records are right. The answers and records are compared with a plain map's.
+- That a workload gives the same report whether its repeats use `times` or are written out.
 - The recording and printing of each switch's cause, history and cost, and of each mode's messages. The counts are compared with what a twin of each node sends.
 - That no switch is dated before the request named in its cause was sent, and that no finished switch is listed after one that began only when it was already over.
 

@@ -13,6 +13,9 @@ const max_timeouts = 200
 const longest_backoff = 3_600_000
 
 type Event = step(Step) | arrival(Node, Ticket) | timeout(RequestId)
+
+// Events in the same millisecond go by `order`. The workload's lines have the lowest, as in the
+// file.
 type Scheduled { at: Int, order: Int, event: Event }
 
 // What the simulator knows about a client, beyond the protocol's own state.
@@ -36,10 +39,7 @@ pub type Simulation {
 
 pub fn run(plan: Workload) -> Simulation {
   var simulation = Simulation(plan)
-  while simulation.agenda.pop(is_earlier) is some(next) {
-    simulation.now = next.at
-    simulation.handle(next.event)
-  }
+  while simulation.agenda.pop(is_earlier) is some(next) { simulation.handle(next) }
 
   simulation
 }
@@ -72,21 +72,24 @@ fn Simulation.schedule(edit self, at: Int, take event: Event) {
   @scheduled += 1
 }
 
-fn Simulation.handle(edit self, event: Event) {
-  match event {
+fn Simulation.handle(edit self, next: Scheduled) {
+  @now = next.at
+  match next.event {
     :step(:fault(fault)) => @links.apply(fault)
-    :step(:requests(batch)) => @enqueue(batch)
+    :step(:requests(batch)) => @enqueue(batch, next.order)
     :arrival(from, ticket) => @arrive(from, ticket)
     :timeout(request) => @time_out(request)
   }
 }
 
-fn Simulation.enqueue(edit self, batch: Batch) {
+// Only a line's next repeat is on the agenda, and it keeps the line's place in the order.
+fn Simulation.enqueue(edit self, batch: Batch, order: Int) {
   @requests += 1
   @callers[batch.client].queue.push_back(batch.operation)
   @submit_next(batch.client)
   if batch.times > 1 {
-    @schedule(@now + batch.interval, :step(:requests(Batch { ..batch, times: batch.times - 1 })))
+    rest = Event.step(:requests(Batch { ..batch, times: batch.times - 1 }))
+    @agenda.push(Scheduled { at: @now + batch.interval, order, event: rest }, is_earlier)
   }
 }
 

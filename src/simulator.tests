@@ -259,8 +259,7 @@ test "whatever the network does, each try at a request costs a few messages for 
   var simulation = Simulation(noisy_workload(seed, replicas)), tries = 0
   while simulation.agenda.pop(is_earlier) is some(next) {
     (tickets, answered) = (simulation.nodes.next_ticket, simulation.timings.size)
-    simulation.now = next.at
-    simulation.handle(next.event)
+    simulation.handle(next)
     is_clients_move = next.event is not :arrival(_, _) or simulation.timings.size > answered
     if is_clients_move and simulation.nodes.next_ticket > tickets { tries += 1 }
     expect simulation.nodes.next_ticket <= tries * 6 * 4 * replicas
@@ -300,8 +299,7 @@ type Timeline {
 fn watch(plan: Workload) -> Timeline {
   var simulation = Simulation(plan), seen = Timeline {}
   while simulation.agenda.pop(is_earlier) is some(next) {
-    simulation.now = next.at
-    simulation.handle(next.event)
+    simulation.handle(next)
     for name, id in plan.clients {
       request = simulation.nodes.clients[id].pending else continue
       _ = seen.sent.get_or_insert("{name}#{request.id.sequence}", next.at)
@@ -426,8 +424,7 @@ fn overhear(plan: Workload) -> Twins {
     }
 
     tickets = simulation.nodes.next_ticket
-    simulation.now = next.at
-    simulation.handle(next.event)
+    simulation.handle(next)
     if next.event is :timeout(request) and simulation.nodes.next_ticket > tickets {
       twins.note_from_client(twins.clients[request.client].time_out())
     }
