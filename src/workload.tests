@@ -58,6 +58,11 @@ test "a mistake is reported with its line" {
   expect problem_in("at 0").starts_with("1: expected `replicas N`")
 }
 
+test "a billion requests are refused" {
+  expect problem_in("at 0 ann add x 1 times 1000000000")
+    == "1: too many requests: the most for 3 replicas is 3333333"
+}
+
 const vocabulary: List<Text> = [
   "ann", "get", "add", "times", "every", "partition", "crash", "lose", "r1", "0", "-1",
   "1000000000", "9223372036854775807",
