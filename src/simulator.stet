@@ -38,6 +38,8 @@ pub type Simulation {
 }
 
 pub fn run(plan: Workload) -> Simulation {
+  proved require workload.is_within_limit(plan)
+
   var simulation = Simulation(plan)
   while simulation.agenda.pop(is_earlier) is some(next) { simulation.handle(next) }
 

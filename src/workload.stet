@@ -31,6 +31,13 @@ pub data Workload {
   steps: List<(Int, Step)> = [],  // Each has its time, in milliseconds.
 }
 
+// A run is kept in memory, where every replica holds every request.
+pub spec fn is_within_limit(plan: Workload) -> Bool {
+  plan.steps.sum(((_, step)) => if step is :requests(batch) { batch.times } else { 0 })
+      * plan.replicas
+    <= 10_000_000
+}
+
 pub data InvalidLine { number: Int, problem: Text }
 type Problem { text: Text }
 
@@ -41,6 +48,8 @@ const keywords: List<Text> = [
 pub fn replica_name(id: ReplicaId) -> Text { "r{id + 1}" }
 
 pub fn parse(text: Str) -> Workload {
+  claim if succeeds { is_within_limit(result) }
+
   lines = text.lines().map(line => line.cut('#').0)
   var workload = Workload {}
 

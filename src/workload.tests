@@ -1,3 +1,5 @@
+import random
+
 test "every kind of line is read" {
   workload = parse("""
     replicas 5  # a comment
@@ -61,6 +63,33 @@ test "a mistake is reported with its line" {
 test "a billion requests are refused" {
   expect problem_in("at 0 ann add x 1 times 1000000000")
     == "1: too many requests: the most for 3 replicas is 3333333"
+}
+
+// The requests are split at random among lines and clients, with other kinds of line in between.
+fn workload_of_size(seed: u32, replicas: ReplicaCount, requests: Int) -> List<Text> {
+  var rng = random.new(seed), lines: List<Text> = ["replicas {replicas}"], left = requests
+  while left > 0 {
+    if rng.below(2) == 0 { lines.push(["", "# times 9", "at 3 crash r1"][rng.below(3)]) }
+    times = if rng.below(4) == 0 { 1 } else { rng.between(1, left) }
+    request = "at {rng.below(50)} c{rng.below(3)} {["get x", "put x 5", "add y 9"][rng.below(3)]}"
+    pace = if rng.below(2) == 0 { "" } else { " every {rng.below(50)}" }
+    lines.push(if times == 1 { request } else { "{request} times {times}{pace}" })
+    left -= times
+  }
+
+  lines
+}
+
+test "a workload is accepted up to the limit, and refused at the line that passes it" (seed: u32) {
+  replicas = each(1, 2, 3, 7, 64, 99, 1 + Int(seed) % 99)
+  most = 10_000_000 / replicas
+  full = workload_of_size(seed, replicas, most) + ["at 9 heal"]
+  expect problem_in(full.join("\n")) == "no problem"
+
+  extra = each("at 0 c0 get x", "at 0 dee put x 1 times 1000000000")
+  cluster = if replicas == 1 { "1 replica" } else { "{replicas} replicas" }
+  expect problem_in((full + [extra, "at 0 c1 get x", "nonsense"]).join("\n"))
+    == "{full.size + 1}: too many requests: the most for {cluster} is {most}"
 }
 
 const vocabulary: List<Text> = [
