@@ -1,8 +1,7 @@
 # Notes
 
 ## Open questions
-SPEC.md is silent on these, so each has a decision that the owner may want to change.
-- **Is there a limit on the number of requests?** Only a billion to a line, which is far more than fits in memory. A workload that's too large isn't refused, and runs until memory is gone.
+None.
 
 ## Rules that must always hold
 1. A request that was acknowledged in one mode is in the same position, with the same answer, in every later mode.
@@ -15,6 +14,7 @@ SPEC.md is silent on these, so each has a decision that the owner may want to ch
 8. No finished switch is listed after one that began only when it was already over.
 9. A finished switch's cost says `the last at` exactly when it pays for an attempt that began after it was over.
 10. A workload gives the very same report, for any seed, whether its repeats use `times` or are written out line by line.
+11. No workload over the limit is run, and none within it is refused for its size.
 
 ## Other rules
 - A replica may crash, but never lies or loses its disk.
@@ -30,6 +30,7 @@ SPEC.md is silent on these, so each has a decision that the owner may want to ch
 - An idle service starts no switch.
 - Of two rival switches, the one with the higher epoch number wins. With the same number, majority beats chain and chain beats direct, and then the higher leader wins.
 - A millisecond's lines, and their repeats, happen before any message or timeout of that millisecond.
+- Only a workload's first bad line is reported. A line that's over the limit and also wrong in another way gets the other message.
 - A new partition replaces the last. A message is lost if its link is cut, or its recipient is down, when it's sent or when it arrives.
 - A message is counted once, when it's sent, even if it's then lost or doubled. A request that's retried in several of a switch's attempts counts once in that switch.
 - A node's messages to itself are instant, aren't counted, and are lost only if it crashes.

@@ -36,7 +36,9 @@ The report ends with each mode's requests, other messages and waits, and the fin
 
 It exits with 0 if every request was acknowledged, 1 if some weren't, 2 for a bad workload or option, and 3 if output was lost. A closed pipe ends it with 141.
 
-The whole run is kept in memory, which takes about 1 GB for a million requests on three replicas. Every switch copies whole histories, so a long run with heavy loss is slow.
+A workload may have at most 10,000,000 requests divided by its number of replicas, rounded down and counting every repeat. That's 3,333,333 for three replicas. One with more is refused, at the line that takes it over.
+
+The whole run is kept in memory. At the limit that takes about 2 GB with 3 or 99 replicas, and 4 GB with one. `--requests`, a switch late in the run or millions of clients can each make it two or three times as much. Every switch copies whole histories, so a long run with heavy loss is slow.
 
 ## Workloads
 
@@ -70,7 +72,9 @@ These hold for the nodes that the simulator runs, with 1 to 99 replicas and any 
 
 Of the attempts that were recorded, each one that started its mode becomes a switch, and a switch's leader, cause, time and end all come from one attempt. Its counts of messages, entries and retries are those recorded for that attempt and for the failed ones just before it in the order of epochs, whenever they were made (`Ledger.switches`).
 
-The proofs stop at the cluster and the ledger. They don't cover the simulator that drives the one and fills the other, or the report that reads them. Nothing proves that any request is acknowledged, or that the program never panics: an index or a count that went out of range would stop it.
+No workload is run if the requests that were read from it, with their repeats, are over the limit (`parse`, `simulator.run`).
+
+The proofs stop at the cluster, the ledger and that limit. They don't cover how the simulator drives the cluster and fills the ledger, or the report that reads them. Nothing proves that any request is acknowledged, or that the program never panics: an index or a count that went out of range would stop it.
 
 ## What's only tested
 
@@ -80,6 +84,7 @@ These are tried on generated workloads with faults:
 - That each try at a request costs only a few messages for each replica, however many are doubled.
 - That the majority mode ends soon after every replica is back, even under a crowd, and doesn't give way to a quicker mode while one stays down.
 - That the workload's requests are the ones that the clients make, and that the printed requests, answers, times, waits and final records are right. The answers and records are compared with a plain map's.
+- That a workload within the limit isn't refused for its size, and that one over it is refused at the right line.
 - That a workload gives the same report whether its repeats use `times` or are written out.
 - The recording and printing of each switch's cause, history and cost, and of each mode's messages. The counts are compared with what a twin of each node sends.
 - That no switch is dated before the request named in its cause was sent, and that no finished switch is listed after one that began only when it was already over.

@@ -378,6 +378,21 @@ test "an empty workload is fine, and one that can't be read exits with 2" with s
   })
 }
 
+test "a workload that's too large isn't run, and exits with 2" with scenarios {
+  with_tool(() => {
+    expect run_command("", input: "at 0 ann add x 1 times 1000000000\n") == CommandResult {
+      exit_code: 2,
+      stderr: "midstream: line 1: too many requests: the most for 3 replicas is 3333333\n",
+    }
+
+    input = "replicas 99\nat 0 ann add x 1 times 101010\nat 0 bob get x\nat 0 cy get x\n"
+    expect run_command("", input: input) == CommandResult {
+      exit_code: 2,
+      stderr: "midstream: line 3: too many requests: the most for 99 replicas is 101010\n",
+    }
+  })
+}
+
 test "a reader that goes away ends the tool with 141" with scenarios {
   with_tool(() => {
     process = scenarios.start_command("day")

@@ -7,6 +7,9 @@ pub const last_moment = 1_000_000_000
 
 const max_delay = 60_000
 
+// A run is kept in memory, where every replica holds every request. This limits those copies.
+const max_request_copies = 10_000_000
+
 pub type Node = replica(ReplicaId) | client(ClientId)
 pub type Mishap = lose | duplicate | stall
 
@@ -29,13 +32,15 @@ pub data Workload {
   most_delay: Int = 5,
   clients: Map<Text, ClientId> = Map(),
   steps: List<(Int, Step)> = [],  // Each has its time, in milliseconds.
+  requests: Int = 0,              // This counts every repeat in `steps`.
 }
 
-// A run is kept in memory, where every replica holds every request.
-pub spec fn is_within_limit(plan: Workload) -> Bool {
+spec fn requests_in(plan: Workload) -> Int {
   plan.steps.sum(((_, step)) => if step is :requests(batch) { batch.times } else { 0 })
-      * plan.replicas
-    <= 10_000_000
+}
+
+pub spec fn is_within_limit(plan: Workload) -> Bool {
+  requests_in(plan) * plan.replicas <= 10_000_000
 }
 
 pub data InvalidLine { number: Int, problem: Text }
@@ -61,6 +66,8 @@ pub fn parse(text: Str) -> Workload {
   }
 
   for index, line in lines {
+    invariant workload.requests == requests_in(workload) and is_within_limit(workload)
+
     workload.add_line(line.words().list()) catch problem {
       fail InvalidLine { number: index + 1, problem: problem.text }
     }
@@ -84,6 +91,7 @@ fn Workload.add_line(edit self, words: [Str]) {
     ["at", time, _, ..] => {
       at = number(time, "the time", 0, last_moment)
       step = @step(at, words[2..])
+      if step is :requests(batch) { @count_requests(batch.times) }
       @steps.push((at, step))
     }
     ["replicas" | "seed" | "delay", ..] if not @steps.is_empty() => {
@@ -97,6 +105,16 @@ fn Workload.add_line(edit self, words: [Str]) {
     }
     else => fail Problem { text: "expected `replicas N`, `seed N`, `delay MS MS` or `at MS EVENT`" }
   }
+}
+
+fn Workload.count_requests(edit self, more: Int) {
+  most = max_request_copies / @replicas
+  if @requests + more > most {
+    cluster = @replicas.with_noun("replica", "replicas")
+    fail Problem { text: "too many requests: the most for {cluster} is {most}" }
+  }
+
+  @requests += more
 }
 
 fn Workload.step(self, at: Int, words: [Str]) -> Step {

@@ -32,6 +32,7 @@ test "every kind of line is read" {
       (10, :fault(:restart(0))),
       (11, :fault(:percent(:lose, 5))),
     ],
+    requests: 8,
   }
 }
 
@@ -63,6 +64,21 @@ test "a mistake is reported with its line" {
 test "a billion requests are refused" {
   expect problem_in("at 0 ann add x 1 times 1000000000")
     == "1: too many requests: the most for 3 replicas is 3333333"
+}
+
+test "a line that's over the limit keeps any other message, and an earlier mistake comes first" {
+  expect problem_in("at 0 ann get x times 1000000001")
+    == "1: the count has to be from 1 to 1000000000, but is 1000000001"
+  expect problem_in("at 0 ann get x times 1000000000 every 2")
+    == "1: the last request would come after 1000000000 ms"
+  expect problem_in("at 0 r9 get x times 1000000000") == "1: a client can't be called r9"
+  expect problem_in("at 0 crash r4\nat 0 ann get x times 1000000000")
+    == "1: expected a replica from r1 to r3, but got r4"
+}
+
+test "the number of replicas can't be raised once the requests are counted" {
+  expect problem_in("at 0 ann get x times 3333333\nreplicas 99")
+    == "2: settings go above the first `at` line"
 }
 
 // The requests are split at random among lines and clients, with other kinds of line in between.

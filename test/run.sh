@@ -50,6 +50,18 @@ expect_exit 0 "$PROGRAM" doubled
 expect_text out 'direct -> chain'
 expect_text out 'balance   2000'
 
+# A workload at the limit runs to its end, and one more request has it refused.
+for replicas in 1 3 99; do
+  most=$((10000000 / replicas))
+  printf 'replicas %s\nat 0 ann add balance 1 times %s\n' "$replicas" "$most" > full
+  expect_exit 0 "$PROGRAM" full
+  grep -qx "balance  *$most" out || { echo "expected a balance of $most: $(cat out)"; exit 1; }
+
+  echo 'at 0 bob get balance' >> full
+  expect_exit 2 "$PROGRAM" full
+  expect_text err "line 3: too many requests: the most for $replicas replica"
+done
+
 expect_exit 2 "$PROGRAM" missing
 expect_text err 'no such file or folder'
 
