@@ -28,7 +28,7 @@ A switch may take several attempts. Its time, leader and cause all belong to the
 
 A switch's cost is the time from that freeze until its leader starts the new mode; its freezes, replies, starts and redirects; the entries of history that those carried; and the requests that had to be sent again in the new mode. Attempts that failed count in a switch's messages, entries and retries, but not in its milliseconds. Its cost then ends like `, over 2 attempts, the first at 41 ms`, giving the earliest freeze among them all.
 
-A failed attempt is charged to the next switch in the order of epochs, which isn't always the next in time. So a replica that was cut off and missed a switch can add to that switch's cost long afterward, by trying to make the same switch itself.
+A failed attempt is charged to the next switch in the order of epochs, which isn't always the next in time. So a replica that was cut off and missed a switch can add to that switch's cost long afterward, by trying to make the same switch itself. If any of a finished switch's attempts made its first freeze in a later millisecond than the one in which the leader started the new mode, the cost says so. It ends like `, over 2 attempts, the first at 41 ms, the last at 5079 ms`, giving the latest of their first freezes.
 
 Switches are listed in the order in which histories were handed on. So two rivals that were under way at once may show their times out of order. A switch that never finished is listed last, however early it began.
 
@@ -70,7 +70,7 @@ These hold for the nodes that the simulator runs, with 1 to 99 replicas and any 
 - At every moment, the longest history of the latest epoch has every acknowledged request in its position. Each acknowledged answer is the one that a single copy would give after the requests before it in that history (`Cluster.history`). Those may include requests that weren't acknowledged, which a later switch may still reorder or replace, though never so as to change an acknowledged answer.
 - A replica that applies the leader's entry always gets the leader's position and answer (`History.replay`).
 
-Of the attempts that were recorded, each one that started its mode becomes a switch, and a switch's leader, cause, time and end all come from one attempt. Its counts of messages, entries and retries are those recorded for that attempt and for the failed ones just before it in the order of epochs, whenever they were made (`Ledger.switches`).
+Of the attempts that were recorded, each one that started its mode becomes a switch, and a switch's leader, cause, time and end all come from one attempt. Its counts of messages, entries and retries are those recorded for that attempt and for the failed ones just before it in the order of epochs, whenever they were made, and the time that it keeps for its last attempt is the latest at which one of those began (`Ledger.switches`).
 
 No workload is run if the requests that were read from it, with their repeats, are over the limit (`parse`, `simulator.run`).
 
@@ -87,6 +87,7 @@ These are tried on generated workloads with faults:
 - That a workload within the limit isn't refused for its size, and that one over it is refused at the right line.
 - That a workload gives the same report whether its repeats use `times` or are written out.
 - The recording and printing of each switch's cause, history and cost, and of each mode's messages. The counts are compared with what a twin of each node sends.
+- That a cost says `the last at` just when one of its attempts began after the switch was over.
 - That no switch is dated before the request named in its cause was sent, and that no finished switch is listed after one that began only when it was already over.
 
 What counts as quiet is compared with a slow model. Otherwise, which mode is chosen and when, the workload format, the simulated network and the exit codes are tested mostly by examples.

@@ -21,6 +21,7 @@ pub data Switch {
   start: Start?,  // This is none if the run ended first.
   attempts: Int,
   first_began_at: Int,  // This is the earliest freeze of any of the attempts.
+  last_began_at: Int,   // This is the latest first freeze, which may come after `start`.
   cost: Cost,
 }
 
@@ -98,14 +99,16 @@ spec fn leads_up_to(attempt: Attempt, to: Epoch, all: [Attempt]) -> Bool {
   }
 }
 
-// The switch's cost is that of the attempts that led up to it. A request retried in several of them
-// counts once.
+// The switch's cost is that of the attempts that led up to it, and it has the time of the last to
+// begin. A request retried in several of them counts once.
 spec fn pays_for(switch: Switch, all: [Attempt]) -> Bool {
   costs(switch, all.filter(attempt => leads_up_to(attempt, switch.to, all)))
 }
 
 spec fn costs(switch: Switch, attempts: [Attempt]) -> Bool {
   switch.attempts == attempts.size
+    and attempts.all(attempt => attempt.began_at <= switch.last_began_at)
+    and attempts.any(attempt => attempt.began_at == switch.last_began_at)
     and switch.cost.messages == attempts.sum(attempt => attempt.cost.messages)
     and switch.cost.entries == attempts.sum(attempt => attempt.cost.entries)
     and every request: RequestId {
@@ -163,9 +166,10 @@ fn combine(from: Mode, attempts: [Attempt]) -> Switch {
   claim attempts.last() is some(latest) and shows(result, latest)
 
   last = attempts[attempts.size - 1]
-  var cost = Cost {}, first_began_at = last.began_at
+  var cost = Cost {}, first_began_at = last.began_at, last_began_at = last.began_at
   for attempt in attempts {
     first_began_at = min(first_began_at, attempt.began_at)
+    last_began_at = max(last_began_at, attempt.began_at)
     cost.messages += attempt.cost.messages
     cost.entries += attempt.cost.entries
     cost.retried.add_all(attempt.cost.retried)
@@ -179,6 +183,7 @@ fn combine(from: Mode, attempts: [Attempt]) -> Switch {
     start: last.start,
     attempts: attempts.size,
     first_began_at,
+    last_began_at,
     cost,
   }
 }

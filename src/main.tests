@@ -239,6 +239,96 @@ test "a switch that took one attempt doesn't mention attempts" with scenarios {
   })
 }
 
+test "a switch's cost dates an attempt that was made long after it was over" with scenarios {
+  input = """
+    delay 3 3
+    at 0 partition r1 bob
+    at 0 ann add x 1
+    at 5000 bob get x
+    at 5100 heal
+    """
+  stdout = """
+    Switch 1 at 41 ms: direct -> majority, led by r2
+      cause    failure: ann#1 timed out
+      history  1 entry handed over
+      cost     6 ms, 15 messages, 5 entries shipped, 2 requests retried, over 2 attempts, the first at 41 ms, the last at 5079 ms
+
+    mode      requests  messages  median wait  longest wait
+    direct           0        39
+    chain            0         0
+    majority         2        19       129 ms        129 ms
+
+    record  value
+    x           1
+
+    2 of 2 requests acknowledged, with 1 switch.
+
+    """
+  with_tool(() => {
+    expect run_command("", input: input) == CommandResult { stdout }
+  })
+}
+
+test "an attempt in the millisecond that ends a switch isn't late" with scenarios {
+  input = """
+    delay 3 3
+    at 0 partition r1 bob
+    at 0 bob get x
+    at 32 ann add x 1
+    at 90 heal
+    """
+  stdout = """
+    Switch 1 at 73 ms: direct -> majority, led by r2
+      cause    failure: ann#1 timed out
+      history  1 entry handed over
+      cost     6 ms, 14 messages, 5 entries shipped, 2 requests retried, over 2 attempts, the first at 73 ms
+
+    mode      requests  messages  median wait  longest wait
+    direct           0        39
+    chain            0         0
+    majority         2        16       110 ms        110 ms
+
+    record  value
+    x           1
+
+    2 of 2 requests acknowledged, with 1 switch.
+
+    """
+  with_tool(() => {
+    expect run_command("", input: input) == CommandResult { stdout }
+  })
+}
+
+test "an attempt in the millisecond after a switch is late" with scenarios {
+  input = """
+    delay 3 3
+    at 0 partition r1 bob
+    at 0 bob get x
+    at 31 ann add x 1
+    at 90 heal
+    """
+  stdout = """
+    Switch 1 at 72 ms: direct -> majority, led by r2
+      cause    failure: ann#1 timed out
+      history  1 entry handed over
+      cost     6 ms, 14 messages, 5 entries shipped, 2 requests retried, over 2 attempts, the first at 72 ms, the last at 79 ms
+
+    mode      requests  messages  median wait  longest wait
+    direct           0        39
+    chain            0         0
+    majority         2        16       110 ms        110 ms
+
+    record  value
+    x           1
+
+    2 of 2 requests acknowledged, with 1 switch.
+
+    """
+  with_tool(() => {
+    expect run_command("", input: input) == CommandResult { stdout }
+  })
+}
+
 test "a later line waits for an earlier line's repeats" with scenarios {
   input = """
     delay 3 3

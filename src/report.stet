@@ -41,13 +41,16 @@ fn switch_section(number: Int, switch: Switch, names: [Text]) -> Text {
     ""
   }
 
+  has_late_attempt = switch.start is some(start) and switch.last_began_at > start.at
+  late = if has_late_attempt { ", the last at {switch.last_began_at} ms" } else { "" }
+
   "Switch {number} at {switch.began_at} ms: {switch.from.name} -> {switch.to.mode.name}, "
     + "led by {replica_name(switch.to.leader)}\n"
     + "  cause    {cause_text(switch.cause, names)}\n"
     + "  history  {handover}\n"
     + "  cost     {duration}, {cost.messages.with_noun("message", "messages")}, "
     + "{entries(cost.entries)} shipped, "
-    + "{cost.retried.size.with_noun("request", "requests")} retried{attempts}\n"
+    + "{cost.retried.size.with_noun("request", "requests")} retried{attempts}{late}\n"
 }
 
 fn entries(count: Int) -> Text { count.with_noun("entry", "entries") }

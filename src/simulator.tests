@@ -111,6 +111,7 @@ test "a switch is charged for its time, its messages and its retries" {
       start: Start { at: 147, history_size: 2 },
       attempts: 1,
       first_began_at: 141,
+      last_began_at: 141,
       cost: Cost { messages: 6, entries: 6, retried: Set.of([second]) },
     },
   ]
@@ -361,7 +362,12 @@ test "a switch's times are those at which the replicas froze and started" (
 
     freezes = left[..shown + 1].map(epoch => seen.first_frozen[epoch]).sorted()
     several = ", over {freezes.size} attempts, the first at {freezes[0]} ms"
-    expect switch.cost.ends_with(if freezes.size > 1 { "retried{several}" } else { "retried" })
+    if switch.ended_at is some(end) and freezes.any(at => at > end) {
+      expect switch.cost.ends_with("retried{several}, the last at {freezes[shown]} ms")
+    } else {
+      expect switch.cost.ends_with(if freezes.size > 1 { "retried{several}" } else { "retried" })
+    }
+
     left.remove_range(0, shown + 1)
   }
 
