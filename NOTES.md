@@ -14,19 +14,29 @@ None.
 8. No finished switch is listed after one that began only when it was already over.
 9. A finished switch's cost says `the last at` exactly when it pays for an attempt that began after it was over.
 10. A workload gives the very same report, for any seed, whether its repeats use `times` or are written out line by line.
-11. No workload over the limit is run, and none within it is refused for its size.
+11. No workload over the limit is run, and none within it is refused for its size. In a comparison, the limit is on each run.
+12. No attempt to switch to a mode begins while that mode isn't listed, and the service never starts in a mode that its setting leaves out.
+13. Each row of a comparison agrees with the ordinary report for that run.
+
+They all hold under every list of modes, however it changes midstream.
 
 ## Other rules
 - A replica may crash, but never lies or loses its disk.
 - A request that was never acknowledged may take effect, at most once. A client that gives up can't tell whether it did.
-- A client gives up at the 200th timeout of one request after the workload's last fault line, and doesn't send its remaining requests. Lasting heavy loss, such as 60%, can bring that about even with every replica up.
+- A client gives up at the 200th timeout of one request after the workload's last fault line, which a `modes` line isn't, and doesn't send its remaining requests. Lasting heavy loss, such as 60%, can bring that about even with every replica up.
 - There are no checkpoints, so a switch's cost grows with the run. Where switches keep coming, as with 30% loss, twice the requests take at least four times as long to simulate.
 - A client's timeout is (replicas + 3) × the longest delay + 1 ms. Once a request is old, it's an eighth of the request's age, up to an hour.
 - A client complains at its second timeout in an epoch, or its third in the majority mode. It asks the replica after the leader to lead the switch, and the next one at each further timeout.
 - A replica in the chain passes on each retry of a request, but not a second copy of a message that the network doubled.
 - Two clients' requests overlap if they reach the leader less than one timeout apart.
-- The chain gives way to the direct mode after a run of requests that don't overlap. That's 8, or a sixteenth of the history that the epoch inherited if that's more.
-- A majority leader calls the roll after each such number of requests. If every replica answers the same call, even after the next has gone out, it moves to the direct mode if that many in a row didn't overlap, and otherwise to the chain.
+- If direct is listed, the chain gives way to it after a run of requests that don't overlap. That's 8, or a sixteenth of the history that the epoch inherited if that's more.
+- A majority leader calls the roll after each such number of requests, unless only the majority is listed. It goes on counting requests meanwhile. If every replica answers the same call, even after the next has gone out, it moves to the direct mode if that's listed and that many in a row didn't overlap, else to the chain if that's listed, and else stays.
+- A roll call is decided once, when the last replica answers. A doubled answer doesn't reopen it.
+- A switch's mode is chosen from the list as it is when the attempt begins, even if the complaint or the roll call was sent under another list.
+- A leader leaves an unlisted mode only on a request that's new to its history, and not on a retry.
+- An `operator` cause names the mode that the switch's leader was serving. If a rival switch finished first, the title has the rival's mode as the one that was left.
+- Of several `modes` settings, the last counts. An empty list is refused as one without `majority`.
+- A comparison has its `as written` row even if the workload's only `modes` line lists all three.
 - An idle service starts no switch.
 - Of two rival switches, the one with the higher epoch number wins. With the same number, majority beats chain and chain beats direct, and then the higher leader wins.
 - A millisecond's lines, and their repeats, happen before any message or timeout of that millisecond.
