@@ -85,7 +85,7 @@ pub proof fn truth_can_be_received(world: World, node: Replica, message: ToRepli
 // The world once a replica has reached this state.
 pub spec fn recording(world: World, node: Replica) -> World {
   World {
-    replicas: world.replicas,
+    ..world,
     promises: world.promises.with_entry(node.id, node.promised),
     histories: world.histories.with_entry((node.id, node.served), node.history.entries),
   }

@@ -1,5 +1,5 @@
 // The rules that a client follows. It has one request in progress at a time.
-import ./epochs { Epoch, Mode, ReplicaCount, first_epoch }
+import ./epochs { Epoch, Mode, ReplicaCount }
 import ./history { ClientId, Operation, Request, RequestId }
 import ./messages { Envelope, ToClient, broadcast }
 import ./receipts { Receipt }
@@ -7,7 +7,7 @@ import ./receipts { Receipt }
 pub type Client {
   pub readonly id: ClientId,
   pub readonly replicas: ReplicaCount,
-  pub readonly epoch: Epoch = first_epoch,  // This is the latest one that it has heard of.
+  pub readonly epoch: Epoch,  // This is the latest one that it has heard of.
   pub readonly sequence: Size = 0,
   pub readonly pending: Request? = none,
   pub readonly progress: Progress = Progress {},
@@ -32,7 +32,9 @@ table patience(mode: Mode) -> Int {
   :majority         => 3
 }
 
-pub fn Client.new(id: ClientId, replicas: ReplicaCount) -> Client { Client { id, replicas } }
+pub fn Client.new(id: ClientId, replicas: ReplicaCount, epoch: Epoch) -> Client {
+  Client { id, replicas, epoch }
+}
 
 pub fn Client.submit(edit self, take operation: Operation) -> List<Envelope> {
   require @pending is none

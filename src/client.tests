@@ -1,14 +1,14 @@
-import ./samples { add_one, chain_epoch, majority_epoch, receipt_for, request_from }
+import ./samples { add_one, chain_epoch, first_epoch, majority_epoch, receipt_for, request_from }
 
 fn waiting_client(epoch: Epoch) -> Client {
-  var client = Client(0, 3)
+  var client = Client(0, 3, first_epoch)
   _ = client.receive(:redirect(epoch))
   _ = client.submit(add_one())
   client
 }
 
 test "a direct request goes to every replica, and needs all of their receipts" {
-  var client = Client(0, 3)
+  var client = Client(0, 3, first_epoch)
   expect client.submit(add_one()) == broadcast(3, :request(first_epoch, request_from(0)))
   for replica in 0..3 {
     expect client.take_acknowledgement() is none

@@ -6,6 +6,7 @@ import ./epochs { ReplicaCount, ReplicaId }
 import ./handover
 import ./history { ClientId, History, Operation, Request, RequestId }
 import ./messages { Envelope, ToClient, ToReplica }
+import ./modes { Modes }
 import ./origins { Submissions }
 import ./precedence
 import ./receipts { Receipt }
@@ -82,12 +83,18 @@ pub type Cluster {
   claim precedence.is_respected(@submitted, @world)
   claim every receipt in @acknowledged { agreement.is_acknowledged(@world, receipt) }
 
-pub fn Cluster.new(replicas: ReplicaCount, clients: Size, overlap_window: Int) -> Cluster {
+pub fn Cluster.new(
+  replicas: ReplicaCount,
+  clients: Size,
+  modes: Modes,
+  overlap_window: Int,
+) -> Cluster {
+  first = modes.first_epoch()
   Cluster {
-    replicas: List.filled_by(replicas, id => Replica(id, replicas, overlap_window)),
-    clients: List.filled_by(clients, id => Client(id, replicas)),
+    replicas: List.filled_by(replicas, id => Replica(id, replicas, modes, overlap_window)),
+    clients: List.filled_by(clients, id => Client(id, replicas, first)),
     submitted: proof_only(Submissions()),
-    world: proof_only(World(replicas)),
+    world: proof_only(World(replicas, first)),
   }
 }
 

@@ -2,6 +2,7 @@ import random
 import ./audit
 import ./epochs { Mode }
 import ./history { Action }
+import ./modes { all_modes }
 import ./samples { add_one }
 
 fn Cluster.deliver_all(edit self, down: [Int] = []) {
@@ -25,7 +26,7 @@ fn Cluster.settle(edit self, down: [Int] = []) {
 fn Cluster.modes(self) -> List<Mode> { @acknowledged.map(receipt => receipt.epoch.mode) }
 
 test "contention brings the chain, and a failure the majority mode" {
-  var nodes = Cluster(3, 2, overlap_window: 0)
+  var nodes = Cluster(3, 2, all_modes, overlap_window: 0)
   nodes.submit(0, add_one())
   nodes.deliver_all()
 
@@ -41,7 +42,7 @@ test "contention brings the chain, and a failure the majority mode" {
 }
 
 test "half of the replicas acknowledge nothing" {
-  var nodes = Cluster(4, 1, overlap_window: 0)
+  var nodes = Cluster(4, 1, all_modes, overlap_window: 0)
   nodes.submit(0, add_one())
   nodes.settle(down: [0, 3])
   expect nodes.acknowledged == []
@@ -52,7 +53,7 @@ type FewReplicas = Int where 1 <= it <= 5
 const actions: List<Action> = [:get, :put(3), :add(1)]
 
 test "the rules hold whatever the network does" (seed: u32, replicas: FewReplicas) {
-  var nodes = Cluster(replicas, 3, overlap_window: 0), rng = random.new(seed)
+  var nodes = Cluster(replicas, 3, all_modes, overlap_window: 0), rng = random.new(seed)
   var earliest = [0; 3]  // A request has to come after all that were acknowledged before it began.
   for _ in 0..1500 {
     id = rng.below(3)

@@ -5,12 +5,11 @@ pub const max_replicas = 99
 pub type ReplicaCount = Int where 1 <= it <= max_replicas
 pub type ReplicaId = Int where 0 <= it < max_replicas
 
+// These are in order, from the quickest to the sturdiest.
 pub type Mode = direct | chain | majority
 
 // Only the leader may start an epoch. It also orders the requests, except in the direct mode.
 pub data Epoch { number: Size, mode: Mode, leader: ReplicaId }
-
-pub const first_epoch = Epoch { number: 0, mode: :direct, leader: 0 }
 
 // Of two rival epochs with the same number, the one with the sturdier mode is later, and so wins.
 pub fn Epoch.rank(self) -> (Int, Int, Int) { (@number, Int(@mode), @leader) }
@@ -31,6 +30,10 @@ pub fn Mode.quorum(self, replicas: ReplicaCount) -> Int {
   }
 }
 
-expect first_epoch.is_before(first_epoch.next(:direct, 0))
-expect first_epoch.next(:chain, 2).is_before(first_epoch.next(:majority, 1))
+test "epochs go by their numbers, and rivals by their modes" {
+  first = Epoch { number: 0, mode: each(Mode.all), leader: 0 }
+  expect first.is_before(first.next(:direct, 0))
+  expect first.next(:chain, 2).is_before(first.next(:majority, 1))
+}
+
 expect Mode.all.map(mode => mode.quorum(4)) == [4, 4, 3]

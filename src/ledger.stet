@@ -1,5 +1,5 @@
 // Watches a run from outside, and charges each message to a switch or to a mode.
-import ./epochs { Epoch, Mode, first_epoch }
+import ./epochs { Epoch, Mode }
 import ./history { RequestId }
 import ./messages { Cause, Envelope }
 
@@ -33,7 +33,11 @@ type Attempt {
   cost: Cost = Cost {},
 }
 
-pub type Ledger { attempts: Map<Epoch, Attempt> = Map(), traffic: Map<Mode, Int> = Map() }
+pub type Ledger {
+  first_mode: Mode,
+  attempts: Map<Epoch, Attempt> = Map(),
+  traffic: Map<Mode, Int> = Map(),
+}
   claim every epoch, attempt in @attempts { attempt.epoch == epoch }
 
 // What a message is for. A handover's message may carry entries.
@@ -55,7 +59,7 @@ fn purpose(envelope: Envelope) -> Purpose {
   }
 }
 
-pub fn Ledger.new() -> Ledger { Ledger {} }
+pub fn Ledger.new(first_mode: Mode) -> Ledger { Ledger { first_mode } }
 
 // A node's message to itself is free, though it may be the first sign of an attempt.
 pub fn Ledger.note_sent(edit self, now: Int, envelope: Envelope, is_to_self: Bool) {
@@ -135,7 +139,7 @@ pub fn Ledger.switches(self) -> List<Switch> {
   // No attempt goes unpaid for, even if it never led to a start.
   claim result.sum(switch => switch.attempts) == @attempts.size
 
-  var switches = List<Switch>(), from = first_epoch.mode, first = 0
+  var switches = List<Switch>(), from = @first_mode, first = 0
   ranked = @attempts.values().sorted_by(each => each.epoch.rank())
   prove is_ranked(ranked)
   for at, attempt in ranked {

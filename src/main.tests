@@ -424,6 +424,107 @@ test "a repeat comes before a fault that's below it in the file" with scenarios 
   })
 }
 
+test "the majority alone rides out a crowd and a crash" with scenarios {
+  input = """
+    delay 3 3
+    modes majority
+    at 0 ann add x 1 times 10
+    at 0 bob add x 2 times 10
+    at 20 crash r3
+    """
+  stdout = """
+    mode      requests  messages  median wait  longest wait
+    direct           0         0
+    chain            0         0
+    majority        20       104         9 ms          9 ms
+
+    record  value
+    x          30
+
+    20 of 20 requests acknowledged, with 0 switches.
+
+    """
+  with_tool(() => {
+    expect run_command("", input: input) == CommandResult { stdout }
+  })
+}
+
+test "without direct, the service starts in the chain and recovers to it" with scenarios {
+  input = """
+    delay 3 3
+    modes majority chain
+    at 0 ann add x 1 times 10
+    at 200 crash r3
+    at 200 ann get x
+    at 300 restart r3
+    at 300 ann add x 1 times 10 every 30
+    """
+  stdout = """
+    Switch 1 at 241 ms: chain -> majority, led by r2
+      cause    failure: ann#11 timed out
+      history  11 entries handed over
+      cost     6 ms, 8 messages, 45 entries shipped, 1 request retried
+
+    Switch 2 at 519 ms: majority -> chain, led by r2
+      cause    recovery: every replica answers, and it's quiet
+      history  19 entries handed over
+      cost     6 ms, 7 messages, 76 entries shipped, 1 request retried
+
+    mode      requests  messages  median wait  longest wait
+    direct           0         0
+    chain           12        61        12 ms         18 ms
+    majority         9        59         9 ms         53 ms
+
+    record  value
+    x          20
+
+    21 of 21 requests acknowledged, with 2 switches.
+
+    """
+  with_tool(() => {
+    expect run_command("", input: input) == CommandResult { stdout }
+  })
+}
+
+test "without the chain, contention brings the majority until it's quiet" with scenarios {
+  input = """
+    delay 3 3
+    modes direct majority
+    at 0 partition r3 bob
+    at 0 ann add x 1
+    at 0 bob add x 2
+    at 4 heal
+    at 100 ann add x 1 times 10
+    at 100 bob add x 2 times 10
+    at 300 ann get x times 14 every 30
+    """
+  stdout = """
+    Switch 1 at 28 ms: direct -> majority, led by r1
+      cause    contention: the replicas disagreed about ann#1
+      history  2 entries handed over
+      cost     6 ms, 8 messages, 8 entries shipped, 2 requests retried
+
+    Switch 2 at 639 ms: majority -> direct, led by r1
+      cause    recovery: every replica answers, and it's quiet
+      history  34 entries handed over
+      cost     6 ms, 7 messages, 136 entries shipped, 1 request retried
+
+    mode      requests  messages  median wait  longest wait
+    direct           2        35        12 ms         12 ms
+    chain            0         0
+    majority        34       237         9 ms         40 ms
+
+    record  value
+    x          33
+
+    36 of 36 requests acknowledged, with 2 switches.
+
+    """
+  with_tool(() => {
+    expect run_command("", input: input) == CommandResult { stdout }
+  })
+}
+
 test "the sample day goes through every mode and back" with scenarios {
   with_tool(() => {
     lines = run_command("day").stdout.lines()

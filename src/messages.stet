@@ -2,6 +2,7 @@
 import ./epochs { Epoch, Mode, ReplicaCount, ReplicaId }
 import ./handover { FrozenReply }
 import ./history { ClientId, Entry, History, Request, RequestId }
+import ./modes { Modes }
 import ./receipts { Receipt }
 
 // Why a switch is wanted.
@@ -35,11 +36,13 @@ pub type ToClient =
 
 pub type Envelope = to_replica(ReplicaId, ToReplica) | to_client(ClientId, ToClient)
 
-pub fn Cause.next_mode(self) -> Mode {
+// Returns none if the service should stay where it is.
+pub fn Cause.next_mode(self, modes: Modes) -> Mode? {
   match self {
-    :quiet | :recovered(true) => :direct
-    :contention(_) | :recovered(false) => :chain
-    :timeout(_) => :majority
+    :quiet | :recovered(true) if modes.has(:direct) => :direct
+    :contention(_) | :recovered(_) if modes.has(:chain) => :chain
+    :contention(_) | :timeout(_) => :majority
+    :quiet | :recovered(_) => none
   }
 }
 

@@ -40,7 +40,8 @@ pub fn Monitor.due_roll(self) -> Roll? {
   if @requests % @stay == 0 { @requests / @stay } else { none }
 }
 
-// Returns true if every replica has now answered this roll call.
+// Returns true if this was the last answer that the roll call needed. A leader may stay where it is
+// after that, and a doubled answer mustn't have it decide again.
 pub fn Monitor.note_present(
   edit self,
   replica: ReplicaId,
@@ -48,6 +49,5 @@ pub fn Monitor.note_present(
   replicas: ReplicaCount,
 ) -> Bool {
   edit present = @present.get_or_insert(roll, Set())
-  present.add(replica)
-  present.size == replicas
+  present.add(replica) and present.size == replicas
 }

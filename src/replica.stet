@@ -1,18 +1,20 @@
 // The rules that a replica follows, in each mode and between them.
 import ./backlog { Backlog, Work }
 import ./conduct
-import ./epochs { Epoch, ReplicaCount, ReplicaId, first_epoch }
+import ./epochs { Epoch, ReplicaCount, ReplicaId }
 import ./handover { FrozenReply }
 import ./history { ClientId, Entry, History, Request }
 import ./messages { Cause, Envelope, Roll, ToReplica, Trip, broadcast }
+import ./modes { Modes, majority_only }
 import ./monitor { Monitor }
 import ./receipts { Receipt }
 
 pub type Replica {
   pub readonly id: ReplicaId,
   pub readonly replicas: ReplicaCount,
-  pub readonly served: Epoch = first_epoch,    // The history belongs to this epoch.
-  pub readonly promised: Epoch = first_epoch,  // Every epoch before this one is frozen here.
+  pub readonly modes: Modes,
+  pub readonly served: Epoch,    // The history belongs to this epoch.
+  pub readonly promised: Epoch,  // Every epoch before this one is frozen here.
   pub readonly history: History,
   pub readonly replies: List<FrozenReply> = [],  // These are for a switch that it's leading.
   pub readonly backlog: Backlog,
@@ -24,8 +26,23 @@ pub type Replica {
   claim @replies.all_distinct(reply => reply.replica)
   claim every reply in @replies { reply.next == @promised }
 
-pub fn Replica.new(id: ReplicaId, replicas: ReplicaCount, overlap_window: Int) -> Replica {
-  Replica { id, replicas, history: History(), backlog: Backlog(), watcher: Monitor(overlap_window) }
+pub fn Replica.new(
+  id: ReplicaId,
+  replicas: ReplicaCount,
+  modes: Modes,
+  overlap_window: Int,
+) -> Replica {
+  first = modes.first_epoch()
+  Replica {
+    id,
+    replicas,
+    modes,
+    served: first,
+    promised: first,
+    history: History(),
+    backlog: Backlog(),
+    watcher: Monitor(overlap_window),
+  }
 }
 
 pub fn Replica.receive(edit self, take message: ToReplica, now: Int) -> List<Envelope> {
@@ -117,7 +134,7 @@ fn Replica.seek_quicker_mode(edit self) -> List<Envelope> {
   match @served.mode {
     :direct => []
     :chain => if @watcher.is_quiet() { @lead_switch(@served, :quiet) } else { [] }
-    :majority => if @watcher.due_roll() is some(roll) {
+    :majority => if @modes != majority_only and @watcher.due_roll() is some(roll) {
       broadcast(@replicas, :roll_call(@served, roll))
     } else {
       []
@@ -132,7 +149,8 @@ fn Replica.on_present(edit self, replica: ReplicaId, epoch: Epoch, roll: Roll) -
 
 // The freeze goes to this replica too, so that even a lone replica's switch can be observed.
 fn Replica.lead_switch(edit self, abandoned: Epoch, cause: Cause) -> List<Envelope> {
-  next = abandoned.next(cause.next_mode(), @id)
+  mode = cause.next_mode(@modes) else return []
+  next = abandoned.next(mode, @id)
   sent = @on_freeze(next)
   sent + broadcast(@replicas, :freeze(next, cause))
 }

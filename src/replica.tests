@@ -1,16 +1,21 @@
-import ./samples { chain_epoch, history_of, majority_epoch, receipt_for, request_from }
+import ./epochs { Mode }
+import ./modes { all_modes }
+import ./samples {
+  chain_epoch, first_epoch, history_of, majority_epoch, no_chain, no_direct, receipt_for,
+  request_from,
+}
 
 const window = 10
 const crowded = Cause.contention(request_from(0).id)
 
-fn serving(id: ReplicaId, epoch: Epoch, clients: [ClientId]) -> Replica {
-  var replica = Replica(id, 3, window)
+fn serving(id: ReplicaId, epoch: Epoch, clients: [ClientId], modes: Modes = all_modes) -> Replica {
+  var replica = Replica(id, 3, modes, window)
   _ = replica.receive(:start(epoch, history_of(clients)), 0)
   replica
 }
 
 test "in the direct mode, any replica answers the client at once" {
-  var replica = Replica(2, 3, window)
+  var replica = Replica(2, 3, all_modes, window)
   expect replica.receive(:request(first_epoch, request_from(7)), 0)
     == [:to_client(7, :receipt(receipt_for(7, first_epoch, 0, [2])))]
 }
@@ -60,14 +65,14 @@ test "a frozen replica redirects work, and signs for none" {
 }
 
 test "a late start doesn't thaw a frozen epoch" {
-  var replica = Replica(1, 3, window)
+  var replica = Replica(1, 3, all_modes, window)
   _ = replica.receive(:freeze(majority_epoch, crowded), 0)
   _ = replica.receive(:start(chain_epoch, history_of([7])), 0)
   expect replica.served == first_epoch and replica.has_frozen(chain_epoch)
 }
 
 test "a leader starts its epoch once, when a majority has frozen" {
-  var leader = Replica(0, 3, window)
+  var leader = Replica(0, 3, all_modes, window)
   expect leader.receive(:complaint(7, first_epoch, crowded), 0)
     .has(:to_replica(2, :freeze(chain_epoch, crowded)))
 
@@ -97,7 +102,7 @@ fn Replica.open(edit self, envelope: Envelope) -> List<Envelope> {
 
 test "a replica that missed some entries, or the start, catches up and then votes" {
   var leader = serving(0, majority_epoch, [5, 6, 7, 8])
-  var follower = each(serving(1, majority_epoch, [5]), Replica(1, 3, window))
+  var follower = each(serving(1, majority_epoch, [5]), Replica(1, 3, all_modes, window))
   asked = follower.receive(:forward(receipt_for(7, majority_epoch, 2, [0]), 0), 0)
   expect follower.receive(:forward(receipt_for(8, majority_epoch, 3, [0]), 1), 0) == []
 
@@ -119,7 +124,7 @@ test "a replica takes only the entries that come next, and only in the epoch tha
 }
 
 test "a frozen replica asks for the start only when a request is retried" {
-  var replica = Replica(1, 3, window)
+  var replica = Replica(1, 3, all_modes, window)
   next = chain_epoch.next(:direct, 0)
   _ = replica.receive(:freeze(next, crowded), 0)
   expect replica.receive(:request(next, request_from(7)), 0) == []
@@ -136,4 +141,68 @@ test "a quiet chain stays longer if it inherited a long history" {
   }
 
   expect head.promised == chain_epoch.next(:direct, 0)
+}
+
+// Gives a leader requests from this many new clients, `gap` ms apart. Returns all that it sends.
+fn Replica.serve(edit self, requests: Int, gap: Int) -> ignorable List<Envelope> {
+  var sent = List<Envelope>()
+  for _ in 0..requests {
+    turn = @history.entries.size
+    sent += @receive(:request(@served, request_from(turn)), turn * gap)
+  }
+
+  sent
+}
+
+fn Replica.hear_roll(edit self, roll: Roll) -> List<Envelope> {
+  var sent = List<Envelope>()
+  for replica in 0..3 { sent += @receive(:present(replica, majority_epoch, roll), 0) }
+  sent
+}
+
+// The mode and the cause of the switch that these messages begin.
+fn switch_in(sent: [Envelope]) -> (Mode, Cause)? {
+  :to_replica(_, :freeze(next, cause)) = try sent.last() else return none
+  (next.mode, cause)
+}
+
+test "contention leads to the chain only if it's listed" {
+  (modes, next) = each((all_modes, Mode.chain), (no_chain, Mode.majority))
+  var leader = Replica(0, 3, modes, window)
+  _ = leader.receive(:complaint(7, first_epoch, crowded), 0)
+  expect leader.promised == first_epoch.next(next, 0)
+}
+
+test "a quiet chain stays if direct isn't listed" {
+  var head = serving(0, chain_epoch, [], no_direct)
+  head.serve(30, gap: window)
+  expect head.promised == chain_epoch
+}
+
+fn after_roll_call(modes: Modes, gap: Int) -> (Mode, Cause)? {
+  var leader = serving(0, majority_epoch, [], modes)
+  expect leader.serve(8, gap).has(:to_replica(2, :roll_call(majority_epoch, 1)))
+  switch_in(leader.hear_roll(1))
+}
+
+test "a full roll call leads to direct if it's quiet, or else to the chain, if they're listed" {
+  expect after_roll_call(each(all_modes, no_chain), gap: window) == (:direct, :recovered(true))
+  expect after_roll_call(no_direct, gap: window) == (:chain, :recovered(true))
+  expect after_roll_call(each(all_modes, no_direct), gap: 0) == (:chain, :recovered(false))
+  expect after_roll_call(no_chain, gap: 0) is none
+}
+
+test "no roll is called while only the majority is listed" {
+  var leader = serving(0, majority_epoch, [], majority_only)
+  expect not leader.serve(30, gap: window).any(sent => sent is :to_replica(_, :roll_call(_, _)))
+}
+
+test "a doubled answer doesn't reopen a roll call after which the leader stayed" {
+  var leader = serving(0, majority_epoch, [], no_chain)
+  leader.serve(8, gap: 0)
+  expect leader.hear_roll(1) == []
+
+  leader.serve(8, gap: window)
+  expect leader.hear_roll(1) == []
+  expect switch_in(leader.hear_roll(2)) == (:direct, :recovered(true))
 }

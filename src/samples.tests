@@ -1,8 +1,13 @@
 // Values that several modules' tests use.
 import ./epochs { Epoch, ReplicaId }
 import ./history { ClientId, Entry, History, Operation, Request, RequestId }
+import ./modes { Modes }
 import ./receipts { Receipt }
 
+pub const no_chain = Modes { direct: true, chain: false }
+pub const no_direct = Modes { direct: false, chain: true }
+
+pub const first_epoch = Epoch { number: 0, mode: :direct, leader: 0 }
 pub const chain_epoch = Epoch { number: 1, mode: :chain, leader: 0 }
 pub const majority_epoch = Epoch { number: 2, mode: :majority, leader: 0 }
 

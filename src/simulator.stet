@@ -4,6 +4,7 @@ import ./epochs { ReplicaId }
 import ./history { ClientId, Operation, RequestId }
 import ./ledger { Ledger, Start }
 import ./messages { Envelope }
+import ./modes { all_modes }
 import ./network { Network }
 import ./workload { Batch, Node, Step, Workload }
 
@@ -53,9 +54,10 @@ fn is_earlier(a: Scheduled, b: Scheduled) -> Bool { (a.at, a.order) < (b.at, b.o
 fn Simulation.new(plan: Workload) -> Simulation {
   // This outlasts a trip down the chain, and a round trip for a replica to catch up.
   timeout = (plan.replicas + 3) * plan.most_delay + 1
+  modes = plan.modes else all_modes
   var simulation = Simulation {
-    nodes: Cluster(plan.replicas, plan.clients.size, overlap_window: timeout),
-    costs: Ledger(),
+    nodes: Cluster(plan.replicas, plan.clients.size, modes, overlap_window: timeout),
+    costs: Ledger(modes.first_epoch().mode),
     links: Network(plan),
     callers: List.filled(plan.clients.size, Caller {}),
     timeout,

@@ -1,11 +1,12 @@
 import random
 import ./audit
 import ./client { Client }
-import ./epochs { Epoch, Mode, ReplicaCount, first_epoch }
+import ./epochs { Epoch, Mode, ReplicaCount }
 import ./ledger { Cost, Switch }
 import ./messages { Cause }
 import ./replica { Replica }
 import ./report
+import ./samples { first_epoch }
 
 fn simulate_text(text: Str) -> Simulation { run(workload.parse(text)) }
 
@@ -85,6 +86,17 @@ test "a run of one client's requests isn't quiet if they all overlap another's" 
     at 1030 restart r3
     """)
   expect done.recoveries().map(switch => switch.cause) == [:recovered(is_quiet: false)]
+}
+
+test "the service starts in the quickest listed mode, led by r1, without a switch" {
+  (list, mode) = each(
+    ("majority direct", Mode.direct),
+    ("majority chain", Mode.chain),
+    ("majority", Mode.majority),
+  )
+  done = simulate_text("replicas {each(1, 2, 5)}\nmodes {list}\nat 0 ann add x 1 times 20")
+  expect done.is_complete() and done.costs.switches() == []
+  expect done.nodes.acknowledged.all(each => each.epoch == Epoch { number: 0, mode, leader: 0 })
 }
 
 test "without a majority the run ends, with nothing acknowledged" {

@@ -1,6 +1,7 @@
 // What a simulation is asked to do, and the text format that says it. README.md describes that.
-import ./epochs { ReplicaCount, ReplicaId, max_replicas }
+import ./epochs { Mode, ReplicaCount, ReplicaId, max_replicas }
 import ./history { Action, ClientId, Operation }
+import ./modes { Modes }
 
 // The last millisecond at which a workload can make something happen. It's about 11 days in.
 pub const last_moment = 1_000_000_000
@@ -30,6 +31,7 @@ pub data Workload {
   seed: u64 = 1,
   least_delay: Int = 2,
   most_delay: Int = 5,
+  modes: Modes? = none,  // Without this setting, every mode is listed.
   clients: Map<Text, ClientId> = Map(),
   steps: List<(Int, Step)> = [],  // Each has its time, in milliseconds.
   requests: Int = 0,              // This counts every repeat in `steps`.
@@ -48,6 +50,7 @@ type Problem { text: Text }
 
 const keywords: List<Text> = [
   "get", "put", "add", "crash", "restart", "partition", "heal", "lose", "duplicate", "stall",
+  "modes",
 ]
 
 pub fn replica_name(id: ReplicaId) -> Text { "r{id + 1}" }
@@ -94,7 +97,7 @@ fn Workload.add_line(edit self, words: [Str]) {
       if step is :requests(batch) { @count_requests(batch.times) }
       @steps.push((at, step))
     }
-    ["replicas" | "seed" | "delay", ..] if not @steps.is_empty() => {
+    ["replicas" | "seed" | "delay" | "modes", ..] if not @steps.is_empty() => {
       fail Problem { text: "settings go above the first `at` line" }
     }
     ["replicas", count] => @replicas = number(count, "the number of replicas", 1, max_replicas)
@@ -103,7 +106,10 @@ fn Workload.add_line(edit self, words: [Str]) {
       @least_delay = number(least, "the least delay", 1, max_delay)
       @most_delay = number(most, "the most delay", @least_delay, max_delay)
     }
-    else => fail Problem { text: "expected `replicas N`, `seed N`, `delay MS MS` or `at MS EVENT`" }
+    ["modes", ..] => @modes = mode_list(words[1..])
+    else => fail Problem {
+      text: "expected `replicas N`, `seed N`, `delay MS MS`, `modes MODE...` or `at MS EVENT`",
+    }
   }
 }
 
@@ -165,6 +171,18 @@ fn Workload.replica(self, name: Str) -> ReplicaId {
   }
 
   fail Problem { text: "expected a replica from r1 to r{@replicas}, but got {name}" }
+}
+
+fn mode_list(words: [Str]) -> Modes {
+  var listed = Set<Mode>()
+  for word in words {
+    mode = Mode.from_name(word)
+      else fail Problem { text: "expected direct, chain or majority, but got {word}" }
+    if not listed.add(mode) { fail Problem { text: "{word} is listed twice" } }
+  }
+
+  if not listed.has(:majority) { fail Problem { text: "the modes must include majority" } }
+  Modes { direct: listed.has(:direct), chain: listed.has(:chain) }
 }
 
 fn amount(word: Str) -> Int {

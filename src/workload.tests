@@ -5,6 +5,7 @@ test "every kind of line is read" {
     replicas 5  # a comment
     seed 9
     delay 1 4
+    modes majority chain
 
     at 7 partition r5 bob
     at 0 ann put stock -3
@@ -21,6 +22,7 @@ test "every kind of line is read" {
     seed: 9,
     least_delay: 1,
     most_delay: 4,
+    modes: Modes { direct: false, chain: true },
     clients: Map.of_pairs([("ann", 0), ("bob", 1)]),
     steps: [
       (7, :fault(:partition([:replica(4), :client(1)]))),
@@ -59,6 +61,20 @@ test "a mistake is reported with its line" {
   expect problem_in("at 0 ann get x every 2").starts_with("1: a request can only end with")
   expect problem_in("at 0 ann put x").starts_with("1: expected `CLIENT get KEY`")
   expect problem_in("at 0").starts_with("1: expected `replicas N`")
+}
+
+test "a list of modes has the majority, and no unknown or repeated word" {
+  expect problem_in(each("modes", "modes direct chain")) == "1: the modes must include majority"
+  expect problem_in("modes majority quick")
+    == "1: expected direct, chain or majority, but got quick"
+  expect problem_in("modes chain majority chain") == "1: chain is listed twice"
+  expect problem_in("at 0 heal\nmodes majority") == "2: settings go above the first `at` line"
+  expect problem_in("at 0 modes get x") == "1: a client can't be called modes"
+}
+
+test "the last setting of the modes counts" {
+  expect parse("modes chain majority\nmodes direct majority").modes
+    == Modes { direct: true, chain: false }
 }
 
 test "a billion requests are refused" {

@@ -6,26 +6,28 @@
 //
 // Receipts only ever stop being possible, so a safe history stays safe. What's left is to show that
 // a handover yields a safe one.
-import ./epochs { Epoch, ReplicaCount, ReplicaId, first_epoch }
+import ./epochs { Epoch, ReplicaCount, ReplicaId }
 import ./handover { FrozenReply }
 import ./history { Entry }
 import ./receipts { Receipt }
 
 pub spec data World {
   replicas: ReplicaCount,
+  first_epoch: Epoch,
   promises: SpecMap<ReplicaId, Epoch>,
   histories: SpecMap<(ReplicaId, Epoch), List<Entry>>,
 }
 
-pub spec fn World.new(replicas: ReplicaCount) -> World {
+pub spec fn World.new(replicas: ReplicaCount, first_epoch: Epoch) -> World {
   World {
     replicas,
+    first_epoch,
     promises: SpecMap<ReplicaId, Epoch>(),
     histories: SpecMap<(ReplicaId, Epoch), List<Entry>>(),
   }
 }
 
-pub spec fn World.promise(self, id: ReplicaId) -> Epoch { @promises.get(id) else first_epoch }
+pub spec fn World.promise(self, id: ReplicaId) -> Epoch { @promises.get(id) else @first_epoch }
 
 pub spec fn World.history(self, id: ReplicaId, epoch: Epoch) -> [Entry] {
   @histories.get((id, epoch)) else []
