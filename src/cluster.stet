@@ -164,6 +164,11 @@ pub fn Cluster.time_out(edit self, id: ClientId) {
   @post(sent)
 }
 
+// The operator needs no messages, and so reaches even a replica that's down or cut off.
+pub fn Cluster.set_modes(edit self, modes: Modes) {
+  for edit node in @replicas { node.set_modes(modes) }
+}
+
 pub fn Cluster.deliver(edit self, ticket: Ticket, now: Int) {
   envelope = @in_flight.swap_remove(ticket) else panic("the message isn't in flight")
   match take envelope {

@@ -11,6 +11,7 @@ pub type Cause =
   | timeout(RequestId)         // This request went unanswered.
   | quiet                      // Requests have stopped overlapping.
   | recovered(is_quiet: Bool)  // Every replica answers again.
+  | operator(Mode)             // This mode, which the leader was serving, is no longer listed.
 
 // A leader numbers each sending of a receipt, so that a retry can be told from a doubled message.
 pub type Trip = Size
@@ -40,8 +41,8 @@ pub type Envelope = to_replica(ReplicaId, ToReplica) | to_client(ClientId, ToCli
 pub fn Cause.next_mode(self, modes: Modes) -> Mode? {
   match self {
     :quiet | :recovered(true) if modes.has(:direct) => :direct
-    :contention(_) | :recovered(_) if modes.has(:chain) => :chain
-    :contention(_) | :timeout(_) => :majority
+    :contention(_) | :recovered(_) | :operator(:direct) if modes.has(:chain) => :chain
+    :contention(_) | :timeout(_) | :operator(_) => :majority
     :quiet | :recovered(_) => none
   }
 }

@@ -78,6 +78,9 @@ pub fn Replica.receive(edit self, take message: ToReplica, now: Int) -> List<Env
   }
 }
 
+// This starts no switch, and stops none. A leader leaves an unlisted mode at its next new request.
+pub fn Replica.set_modes(edit self, modes: Modes) { @modes = modes }
+
 pub fn Replica.has_frozen(self, epoch: Epoch) -> Bool { epoch.is_before(@promised) }
 
 fn Replica.on_request(edit self, epoch: Epoch, request: Request, now: Int) -> List<Envelope> {
@@ -92,7 +95,7 @@ fn Replica.on_request(edit self, epoch: Epoch, request: Request, now: Int) -> Li
   if position < known { return sent }
 
   @watcher.note_request(request.id.client, now)
-  sent + @seek_quicker_mode()
+  sent + @seek_other_mode()
 }
 
 fn Replica.on_forward(edit self, take receipt: Receipt, trip: Trip) -> List<Envelope> {
@@ -130,7 +133,11 @@ fn Replica.on_complaint(edit self, client: ClientId, epoch: Epoch, cause: Cause)
   sent + [@redirect(client)]
 }
 
-fn Replica.seek_quicker_mode(edit self) -> List<Envelope> {
+fn Replica.seek_other_mode(edit self) -> List<Envelope> {
+  if @served.leader == @id and not @modes.has(@served.mode) {
+    return @lead_switch(@served, :operator(@served.mode))
+  }
+
   match @served.mode {
     :direct => []
     :chain => if @watcher.is_quiet() { @lead_switch(@served, :quiet) } else { [] }

@@ -206,3 +206,43 @@ test "a doubled answer doesn't reopen a roll call after which the leader stayed"
   expect leader.hear_roll(1) == []
   expect switch_in(leader.hear_roll(2)) == (:direct, :recovered(true))
 }
+
+test "the leader of an unlisted mode handles a request as usual, and then leads a switch" {
+  (epoch, modes, next) = each(
+    (first_epoch, no_direct, Mode.chain),
+    (first_epoch, majority_only, Mode.majority),
+    (chain_epoch, no_chain, Mode.majority),
+    (chain_epoch, majority_only, Mode.majority),
+  )
+  var usual = serving(0, epoch, []), leader = serving(0, epoch, [])
+  leader.set_modes(modes)
+  sent = leader.serve(1, gap: 0)
+  expect sent[..1] == usual.serve(1, gap: 0)
+  expect switch_in(sent) == (next, :operator(epoch.mode))
+}
+
+test "neither a retry nor a replica that isn't the leader ends an unlisted mode" {
+  var head = serving(0, chain_epoch, [7], majority_only), follower = serving(1, first_epoch, [])
+  follower.set_modes(majority_only)
+  _ = head.receive(:request(chain_epoch, request_from(7)), 0)
+  follower.serve(1, gap: 0)
+  expect head.promised == chain_epoch and follower.promised == first_epoch
+}
+
+test "an unlisted chain gives way to the majority, even just as it turns quiet" {
+  var head = serving(0, chain_epoch, [])
+  head.serve(7, gap: window)
+  head.set_modes(no_chain)
+  expect switch_in(head.serve(1, gap: window)) == (:majority, :operator(:chain))
+}
+
+test "a roll call is decided by the list as it is at the last answer" {
+  var leader = serving(0, majority_epoch, []), other = serving(0, majority_epoch, [])
+  leader.serve(8, gap: window)
+  leader.set_modes(no_direct)
+  expect switch_in(leader.hear_roll(1)) == (:chain, :recovered(true))
+
+  other.serve(8, gap: window)
+  other.set_modes(majority_only)
+  expect other.hear_roll(1) == []
+}

@@ -62,6 +62,7 @@ fn cause_text(cause: Cause, names: [Text]) -> Text {
     :quiet => "quiet: requests stopped overlapping"
     :recovered(true) => "recovery: every replica answers, and it's quiet"
     :recovered(false) => "recovery: every replica answers, but requests overlapped lately"
+    :operator(left) => "operator: {left.name} is no longer allowed"
   }
 }
 

@@ -80,6 +80,7 @@ fn Simulation.handle(edit self, next: Scheduled) {
   @now = next.at
   match next.event {
     :step(:fault(fault)) => @links.apply(fault)
+    :step(:modes(modes)) => @nodes.set_modes(modes)
     :step(:requests(batch)) => @enqueue(batch, next.order)
     :arrival(from, ticket) => @arrive(from, ticket)
     :timeout(request) => @time_out(request)

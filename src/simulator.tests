@@ -99,6 +99,36 @@ test "the service starts in the quickest listed mode, led by r1, without a switc
   expect done.nodes.acknowledged.all(each => each.epoch == Epoch { number: 0, mode, leader: 0 })
 }
 
+test "a new list reaches a replica that's down or cut off" {
+  (fault, repair) = each(("crash r1", "restart r1"), ("partition r1", "heal"))
+  done = simulate_text("at 0 {fault}\nat 10 modes majority\nat 20 {repair}\nat 30 ann get x")
+  expect done.costs.switches().map(switch => (switch.cause, switch.to))
+    == [(:operator(:direct), first_epoch.next(:majority, 0))]
+}
+
+test "a new list starts no switch while the service is idle" {
+  expect simulate_text("at 0 ann get x\nat 100 modes majority").costs.switches() == []
+}
+
+// r1 freezes at 3 ms, and starts the chain at 9 ms.
+test "a switch that's under way carries on, though its mode is no longer listed" {
+  done = simulate_text("""
+    delay 3 3
+    at 0 modes chain majority
+    at 0 ann get x
+    at 4 modes majority
+    at 100 ann get x
+    """)
+  expect done.costs.switches().map(switch => (switch.began_at, switch.to.mode, switch.start?.at))
+    == [(3, :chain, 9), (109, :majority, 115)]
+}
+
+// The client sends three messages at first, three at each of 199 timeouts, and 198 complaints.
+test "a new list isn't a fault, and so doesn't keep a client from giving up" {
+  done = simulate_text("at 0 partition ann\nat 0 ann get x\nat 1000000000 modes majority")
+  expect done.costs.messages_in(:direct) == 798
+}
+
 test "without a majority the run ends, with nothing acknowledged" {
   done = simulate_text("at 0 {each("partition ann r1", "lose 100%")}\nat 0 ann add x 1 times 2")
   expect done.requests == 2 and done.timings == []
@@ -497,6 +527,7 @@ fn cause_words(cause: Cause) -> Text {
     :quiet => "quiet: requests stopped overlapping"
     :recovered(true) => "recovery: every replica answers, and it's quiet"
     :recovered(false) => "recovery: every replica answers, but requests overlapped lately"
+    :operator(left) => "operator: {left.name} is no longer allowed"
   }
 }
 

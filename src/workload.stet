@@ -24,7 +24,7 @@ pub type Fault =
 // A client wants this operation done a number of times, with `interval` milliseconds between them.
 pub data Batch { client: ClientId, operation: Operation, times: Int = 1, interval: Int = 0 }
 
-pub type Step = requests(Batch) | fault(Fault)
+pub type Step = requests(Batch) | fault(Fault) | modes(Modes)
 
 pub data Workload {
   replicas: ReplicaCount = 3,
@@ -132,12 +132,13 @@ fn Workload.step(self, at: Int, words: [Str]) -> Step {
     ["restart", name] => :fault(:restart(@replica(name)))
     ["partition", _, ..] => :fault(:partition(words[1..].map(name => @node(name))))
     ["heal"] => :fault(:partition([]))
+    ["modes", ..] => :modes(mode_list(words[1..]))
     [word, share] if Mishap.from_name(word) is some(mishap) => {
       :fault(:percent(mishap, number(share.trim_suffix("%"), "the percentage", 0, 100)))
     }
     else => fail Problem {
       text: "expected `CLIENT get KEY`, `CLIENT put|add KEY N`, `crash|restart REPLICA`, "
-        + "`partition NODE...`, `heal` or `lose|duplicate|stall N%`",
+        + "`partition NODE...`, `heal`, `lose|duplicate|stall N%` or `modes MODE...`",
     }
   }
 }

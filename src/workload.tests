@@ -15,6 +15,7 @@ test "every kind of line is read" {
     at 9 crash r1
     at 10 restart r1
     at 11 lose 5%
+    at 12 modes direct majority
     """)
 
   expect workload == Workload {
@@ -33,6 +34,7 @@ test "every kind of line is read" {
       (9, :fault(:crash(0))),
       (10, :fault(:restart(0))),
       (11, :fault(:percent(:lose, 5))),
+      (12, :modes(Modes { direct: true, chain: false })),
     ],
     requests: 8,
   }
@@ -64,10 +66,11 @@ test "a mistake is reported with its line" {
 }
 
 test "a list of modes has the majority, and no unknown or repeated word" {
-  expect problem_in(each("modes", "modes direct chain")) == "1: the modes must include majority"
-  expect problem_in("modes majority quick")
+  modes = each("modes", "at 5 modes")
+  expect problem_in(modes + each("", " direct chain")) == "1: the modes must include majority"
+  expect problem_in("{modes} majority quick")
     == "1: expected direct, chain or majority, but got quick"
-  expect problem_in("modes chain majority chain") == "1: chain is listed twice"
+  expect problem_in("{modes} chain majority chain") == "1: chain is listed twice"
   expect problem_in("at 0 heal\nmodes majority") == "2: settings go above the first `at` line"
   expect problem_in("at 0 modes get x") == "1: a client can't be called modes"
 }
@@ -126,7 +129,7 @@ test "a workload is accepted up to the limit, and refused at the line that passe
 
 const vocabulary: List<Text> = [
   "ann", "get", "add", "times", "every", "partition", "crash", "lose", "r1", "0", "-1",
-  "1000000000", "9223372036854775807",
+  "1000000000", "9223372036854775807", "modes", "majority",
 ]
 
 test "no mix of words makes the parser panic" (picks: List<u8>) {
