@@ -2,8 +2,8 @@ import random
 import ./audit
 import ./epochs { Mode }
 import ./history { Action }
-import ./modes { all_modes }
-import ./samples { add_one }
+import ./modes { all_modes, majority_only }
+import ./samples { add_one, no_chain, no_direct }
 
 fn Cluster.deliver_all(edit self, down: [Int] = []) {
   while @in_flight.keys().min() is some(ticket) {
@@ -51,11 +51,16 @@ test "half of the replicas acknowledge nothing" {
 type FewReplicas = Int where 1 <= it <= 5
 
 const actions: List<Action> = [:get, :put(3), :add(1)]
+const lists: List<Modes> = [all_modes, no_chain, no_direct, majority_only]
 
 test "the rules hold whatever the network does" (seed: u32, replicas: FewReplicas) {
-  var nodes = Cluster(replicas, 3, all_modes, overlap_window: 0), rng = random.new(seed)
+  var rng = random.new(seed)
+  changes_modes = each(false, true)
+  first = if changes_modes { lists[rng.below(4)] } else { all_modes }
+  var nodes = Cluster(replicas, 3, first, overlap_window: 0)
   var earliest = [0; 3]  // A request has to come after all that were acknowledged before it began.
   for _ in 0..1500 {
+    if changes_modes and rng.below(100) == 0 { nodes.set_modes(lists[rng.below(4)]) }
     id = rng.below(3)
     known = nodes.acknowledged.size
     if nodes.clients[id].pending is none and rng.below(8) == 0 {

@@ -3,6 +3,7 @@
 import random
 import ./audit
 import ./history { Entry }
+import ./samples { mode_lists, with_mode_lines }
 
 type FewReplicas = Int where 1 <= it <= 5
 
@@ -56,6 +57,7 @@ fn random_script(seed: u32, replicas: FewReplicas) -> Script {
     if rng.below(3) > 0 { script.text += "at {begins + rng.below(600)} {repair}\n" }
   }
 
+  if each(false, true) { script.text = with_mode_lines(script.text, seed, span: 1000) }
   script
 }
 
@@ -181,8 +183,13 @@ fn Spellings.add(edit self, line: Str) {
 fn random_spellings(seed: u32, replicas: FewReplicas) -> Spellings {
   var rng = random.new(seed), both = Spellings { repeated: "", written_out: "" }
   both.add("seed {seed}\nreplicas {replicas}\ndelay 1 {rng.between(1, 3)}\n")
+  changes_modes = each(false, true)
   for _ in 0..rng.between(1, 14) {
     (at, name) = (rng.below(12), ["ann", "bob", "cy"][rng.below(3)])
+    if changes_modes and rng.below(3) == 0 {
+      both.add("at {rng.below(30)} modes {mode_lists[rng.below(4)]}\n")
+    }
+
     if rng.below(3) == 0 {
       both.add("at {at} {random_fault(edit rng, replicas)}\n")
       continue

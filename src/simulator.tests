@@ -6,9 +6,14 @@ import ./ledger { Cost, Switch }
 import ./messages { Cause }
 import ./replica { Replica }
 import ./report
-import ./samples { first_epoch }
+import ./samples { first_epoch, with_mode_lines }
 
 fn simulate_text(text: Str) -> Simulation { run(workload.parse(text)) }
+
+// A workload as it is, and with a list of modes that keeps changing.
+fn variants(text: Str, seed: u32, span: Int) -> List<Text> {
+  [text, with_mode_lines(text, seed, span)]
+}
 
 // The modes in which requests were acknowledged, in order.
 fn Simulation.modes(self) -> List<Mode> {
@@ -261,14 +266,16 @@ test "after a storm of faults, every request has been answered as one copy would
   seed: u32,
   replicas: FewReplicas,
 ) {
-  done = simulate_text(stormy_workload(seed, replicas))
+  plan = workload.parse(each(variants(stormy_workload(seed, replicas), seed, span: 4000)))
+  done = run(plan)
   receipts = done.nodes.acknowledged
   expect receipts.size == 160 and done.nodes.in_flight.is_empty()
   audit.expect_positions_kept(done.nodes)
   for each in done.nodes.replicas { audit.expect_single_copy(each.history.entries) }
   started = done.costs.switches().filter(each => each.start is not none).map(each => each.to)
   used = receipts.map(each => each.epoch) + done.nodes.replicas.map(each => each.served)
-  expect used.all(epoch => epoch == first_epoch or started.has(epoch))
+  first = Simulation(plan).nodes.replicas[0].served
+  expect used.all(epoch => epoch == first or started.has(epoch))
 
   for i, earlier in done.timings {
     for j, later in done.timings {
@@ -290,7 +297,8 @@ fn noisy_workload(seed: u32, replicas: ReplicaCount) -> Workload {
   }
 
   replica = "r{rng.between(1, replicas)}"
-  workload.parse("{text}at {rng.below(span)} crash {replica}\nat {span} restart {replica}")
+  text += "at {rng.below(span)} crash {replica}\nat {span} restart {replica}"
+  workload.parse(each(variants(text, seed, span)))
 }
 
 // A try takes at most six rounds of messages: three to switch, and three to be served. One doubled
@@ -312,7 +320,7 @@ test "whatever the network does, each try at a request costs a few messages for 
 }
 
 // Clients are cut off with a few replicas each, so rival attempts abound. A fault may be for good.
-fn divided_workload(seed: u32, replicas: FewReplicas) -> Workload {
+fn divided_workload(seed: u32, replicas: FewReplicas) -> Text {
   var rng = random.new(seed)
   var text = "seed {seed}\nreplicas {replicas}\ndelay 1 {rng.between(1, 9)}\n"
   text += "at 0 stall {rng.below(2) * rng.below(40)}%\n"
@@ -329,7 +337,12 @@ fn divided_workload(seed: u32, replicas: FewReplicas) -> Workload {
     if rng.below(4) > 0 { text += "at {at + rng.below(3000)} {repair}\n" }
   }
 
-  workload.parse(text)
+  text
+}
+
+fn troubled_workload(seed: u32, replicas: FewReplicas) -> Text {
+  text = each(divided_workload(seed, replicas), stormy_workload(seed, replicas))
+  each(variants(text, seed, span: 3000))
 }
 
 // When things happened, as seen in the nodes themselves and not in the ledger.
@@ -341,6 +354,7 @@ type Timeline {
 
 fn watch(plan: Workload) -> Timeline {
   var simulation = Simulation(plan), seen = Timeline {}
+  first = simulation.nodes.replicas[0].served
   while simulation.agenda.pop(is_earlier) is some(next) {
     simulation.handle(next)
     for name, id in plan.clients {
@@ -349,11 +363,11 @@ fn watch(plan: Workload) -> Timeline {
     }
 
     for replica in simulation.nodes.replicas {
-      if replica.promised != first_epoch {
+      if replica.promised != first {
         _ = seen.first_frozen.get_or_insert(replica.promised, next.at)
       }
 
-      if replica.served != first_epoch { _ = seen.started.get_or_insert(replica.served, next.at) }
+      if replica.served != first { _ = seen.started.get_or_insert(replica.served, next.at) }
     }
   }
 
@@ -380,7 +394,7 @@ test "no switch is dated before its cause, or listed before one that was already
   seed: u32,
   replicas: FewReplicas,
 ) {
-  plan = each(divided_workload(seed, replicas), workload.parse(stormy_workload(seed, replicas)))
+  plan = workload.parse(troubled_workload(seed, replicas))
   sent = watch(plan).sent
   listed = listed_switches(plan)
   for index, switch in listed {
@@ -393,7 +407,7 @@ test "a switch's times are those at which the replicas froze and started" (
   seed: u32,
   replicas: FewReplicas,
 ) {
-  plan = each(divided_workload(seed, replicas), workload.parse(stormy_workload(seed, replicas)))
+  plan = workload.parse(troubled_workload(seed, replicas))
   seen = watch(plan)
   var left = seen.first_frozen.keys().sorted_by(epoch => epoch.rank())
   for switch in listed_switches(plan) {
@@ -414,6 +428,32 @@ test "a switch's times are those at which the replicas froze and started" (
   }
 
   expect left.is_empty()
+}
+
+// The words of the list that's in force for a millisecond's messages, read from the workload's
+// text. Before time 0, that's the setting.
+fn listed_at(text: Str, now: Int) -> List<Text> {
+  var listed = Mode.all.map(mode => Text(mode.name)), since = -1
+  for line in text.lines() {
+    words = line.words().map(word => Text(word))
+    if words is ["modes", ..] { listed = words[1..] }
+    if words is ["at", time, "modes", ..] and time.to_int() is some(at) and since <= at <= now {
+      listed = words[3..]
+      since = at
+    }
+  }
+
+  listed
+}
+
+test "no attempt begins while its mode isn't listed, and the first mode is in the setting" (
+  seed: u32,
+  replicas: FewReplicas,
+) {
+  text = troubled_workload(seed, replicas)
+  plan = workload.parse(text)
+  expect Simulation(plan).nodes.replicas.all(node => listed_at(text, -1).has(node.served.mode.name))
+  for epoch, at in watch(plan).first_frozen { expect listed_at(text, at).has(epoch.mode.name) }
 }
 
 test "rivals stay in the order of their handovers, even if their times are out of order" {
@@ -469,6 +509,10 @@ fn overhear(plan: Workload) -> Twins {
     if next.event is :arrival(from, ticket) {
       envelope = simulation.nodes.in_flight[ticket]
       if simulation.links.connects(from, recipient(envelope)) { twins.hear(envelope, next.at) }
+    }
+
+    if next.event is :step(:modes(modes)) {
+      for edit twin in twins.replicas { twin.set_modes(modes) }
     }
 
     tickets = simulation.nodes.next_ticket
@@ -535,10 +579,11 @@ test "the report's causes and costs are those of the messages that the nodes sen
   seed: u32,
   replicas: FewReplicas,
 ) {
-  plan = each(divided_workload(seed, replicas), workload.parse(stormy_workload(seed, replicas)))
+  plan = workload.parse(troubled_workload(seed, replicas))
   heard = overhear(plan)
   sections = report.render(run(plan), plan.clients.keys(), lists_requests: false).split_text("\n\n")
-  var left = heard.causes.keys().sorted_by(epoch => epoch.rank()), from = Mode.direct
+  var left = heard.causes.keys().sorted_by(epoch => epoch.rank())
+  var from = Simulation(plan).nodes.replicas[0].served.mode
   for section in sections.filter(each => each.starts_with("Switch")) {
     [title, cause, handed, cost] = section.lines() else panic("a switch has four lines")
     shown = left.find_where(epoch => heard.inherited.has(epoch)) else left.size - 1
