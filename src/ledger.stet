@@ -1,7 +1,8 @@
 // Watches a run from outside, and charges each message to a switch or to a mode.
-import ./epochs { Epoch, Mode }
+import ./epochs { Epoch, Mode, ReplicaCount }
 import ./history { RequestId }
 import ./messages { Cause, Envelope }
+import ./workload { Node }
 
 pub data Cost {
   messages: Int = 0,
@@ -37,6 +38,7 @@ pub type Ledger {
   first_mode: Mode,
   attempts: Map<Epoch, Attempt> = Map(),
   traffic: Map<Mode, Int> = Map(),
+  sent_by: List<Int>,  // This counts each replica's messages, for modes and switches alike.
 }
   claim every epoch, attempt in @attempts { attempt.epoch == epoch }
 
@@ -59,15 +61,18 @@ fn purpose(envelope: Envelope) -> Purpose {
   }
 }
 
-pub fn Ledger.new(first_mode: Mode) -> Ledger { Ledger { first_mode } }
+pub fn Ledger.new(first_mode: Mode, replicas: ReplicaCount) -> Ledger {
+  Ledger { first_mode, sent_by: List.filled(replicas, 0) }
+}
 
 // A node's message to itself is free, though it may be the first sign of an attempt.
-pub fn Ledger.note_sent(edit self, now: Int, envelope: Envelope, is_to_self: Bool) {
+pub fn Ledger.note_sent(edit self, now: Int, envelope: Envelope, from: Node, to: Node) {
   if envelope is :to_replica(_, :freeze(epoch, cause)) and not @attempts.has(epoch) {
     @attempts[epoch] = Attempt { epoch, cause, began_at: now }
   }
 
-  if is_to_self { return }
+  if from == to { return }
+  if from is :replica(id) { @sent_by[id] += 1 }
   match purpose(envelope) {
     :service(epoch) => @traffic.increment(epoch.mode)
     :handover(epoch, entries) => {
@@ -86,6 +91,9 @@ pub fn Ledger.note_retry(edit self, epoch: Epoch, request: RequestId) {
 
 // The messages that were sent in a mode, apart from those of switches.
 pub fn Ledger.messages_in(self, mode: Mode) -> Int { @traffic.get(mode) else 0 }
+
+// The most messages that any one replica sent.
+pub fn Ledger.busiest(self) -> Int { @sent_by.max() else panic("a cluster has a replica") }
 
 // The switch's leader, cause and times are all this one attempt's.
 spec fn shows(switch: Switch, attempt: Attempt) -> Bool {

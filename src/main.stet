@@ -1,7 +1,8 @@
-// midstream [--seed N] [--requests] [WORKLOAD]
+// midstream [--seed N] [--requests | --compare] [WORKLOAD]
 import cli
 import io
 import system
+import ./comparison
 import ./report
 import ./simulator
 import ./workload
@@ -11,7 +12,8 @@ data Options {
   file: cli.File?,  // the workload, or else standard input
   seed: u64?,       // use this seed in place of the workload's
   requests: Bool,   // list every acknowledged request
-}
+  compare: Bool,    // run it under each list of modes, and print only a table of the runs
+} where not (requests and compare), "--compare can't be used with --requests"
 
 Options is cli.Cli { file as "WORKLOAD" }
 
@@ -33,11 +35,20 @@ fn main() -> u8 {
   }
 
   if options.seed is some(seed) { plan.seed = seed }
+  if options.compare {
+    compared = comparison.run(plan)
+    return finish(compared.text, compared.is_complete)
+  }
+
   done = simulator.run(plan)
-  output = report.render(done, plan.clients.keys(), options.requests)
+  finish(report.render(done, plan.clients.keys(), options.requests), done.is_complete())
+}
+
+// Prints the output, and returns the exit code.
+fn finish(output: Str, is_complete: Bool) -> u8 {
   io.with_stdout(print => print(output)) catch e {
     return report_error(3, "the output is incomplete: {e}")
   }
 
-  if done.is_complete() { 0 } else { 1 }
+  if is_complete { 0 } else { 1 }
 }

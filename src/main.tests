@@ -629,6 +629,77 @@ test "a list without the majority exits with 2" with scenarios {
   })
 }
 
+test "a comparison has a row for each list, and one for the workload as written" with scenarios {
+  input = """
+    delay 3 3
+    at 0 ann put x 5
+    at 50 modes majority
+    at 100 ann add x 1
+    at 150 crash r3
+    at 200 ann add x 1
+    """
+  stdout = """
+    modes                  acknowledged  switches  entries  messages  busiest  median wait  longest wait
+    direct chain majority             3         1        9        39       13         6 ms         53 ms
+    direct majority                   3         1        9        39       13         6 ms         53 ms
+    chain majority                    3         1        9        33       13        12 ms         53 ms
+    majority                          3         0        0        17        9         9 ms          9 ms
+    as written                        3         1        8        28       10         6 ms         15 ms
+
+    """
+  with_tool(() => {
+    expect run_command("--compare", input: input) == CommandResult { stdout }
+  })
+}
+
+test "a comparison of runs that acknowledge nothing has no waits, and exits with 1" with scenarios {
+  input = """
+    delay 3 3
+    at 0 partition ann
+    at 0 ann get x
+    """
+  stdout = """
+    modes                  acknowledged  switches  entries  messages  busiest  median wait  longest wait
+    direct chain majority             0         0        0       798        0
+    direct majority                   0         0        0       798        0
+    chain majority                    0         0        0       796        0
+    majority                          0         0        0       795        0
+
+    """
+  with_tool(() => {
+    expect run_command("--compare", input: input) == CommandResult { exit_code: 1, stdout }
+  })
+}
+
+test "a comparison exits with 1 if only some of its runs fall short" with scenarios {
+  // A direct request is acknowledged after 6 ms, and any other takes longer.
+  input = "delay 3 3\n{each("", "modes direct majority")}\nat 0 ann get x\nat 7 partition ann"
+  with_tool(() => {
+    outcome = run_command("--compare", input: input)
+    expect outcome.exit_code == 1 and outcome.stdout.lines()[1].ends_with("6 ms")
+  })
+}
+
+test "a comparison takes its seed from --seed" with scenarios {
+  with_tool(() => {
+    seeded = run_command("day --compare --seed 7")
+    expect seeded == run_command("--compare", input: "seed 7\n{day}")
+    expect seeded.exit_code == 0 and seeded != run_command("day --compare")
+  })
+}
+
+test "a comparison is refused with --requests, or for a bad modes line" with scenarios {
+  with_tool(() => {
+    both = run_command(each("day --compare --requests", "--requests --compare day"))
+    expect both.exit_code == 2 and both.stdout == ""
+    expect both.stderr.contains("--compare can't be used with --requests")
+    expect run_command("--compare", input: "at 5 modes chain") == CommandResult {
+      exit_code: 2,
+      stderr: "midstream: line 1: the modes must include majority\n",
+    }
+  })
+}
+
 test "the sample day goes through every mode and back" with scenarios {
   with_tool(() => {
     lines = run_command("day").stdout.lines()

@@ -15,6 +15,10 @@ pub fn Modes.has(self, mode: Mode) -> Bool {
   }
 }
 
+pub fn Modes.words(self) -> Text {
+  Mode.all.filter(mode => @has(mode)).map(mode => mode.name).join(" ")
+}
+
 // The service starts in the quickest mode that's listed, led by r1.
 pub fn Modes.first_epoch(self) -> Epoch {
   mode: Mode = if @direct { :direct } else if @chain { :chain } else { :majority }

@@ -115,13 +115,19 @@ fn mode_table(done: Simulation) -> Text {
       }
     }
 
-    waits.sort()
     var row: List<Text> = [mode.name, "{waits.size}", "{done.costs.messages_in(mode)}"]
-    if waits.last() is some(longest) { row.append(["{waits[waits.size / 2]} ms", "{longest} ms"]) }
+    row.append(wait_cells(waits))
     rows.push(row)
   }
 
   unicode.format_table(rows, [:left, :right, :right, :right, :right])
+}
+
+// The median and the longest, unless there are no waits.
+fn wait_cells(take waits: List<Int>) -> List<Text> {
+  waits.sort()
+  longest = waits.last() else return []
+  ["{waits[waits.size / 2]} ms", "{longest} ms"]
 }
 
 fn record_table(done: Simulation) -> Text {
@@ -130,4 +136,31 @@ fn record_table(done: Simulation) -> Text {
   for key in records.keys().sorted() { rows.push([key, "{records[key]}"]) }
 
   unicode.format_table(rows, [:left, :right])
+}
+
+pub fn comparison_row(name: Str, done: Simulation) -> List<Text> {
+  switches = done.costs.switches()
+  messages = Mode.all.sum(mode => done.costs.messages_in(mode))
+    + switches.sum(switch => switch.cost.messages)
+  var row: List<Text> = [
+    name,
+    "{done.timings.size}",
+    "{switches.count(switch => switch.start is not none)}",
+    "{switches.sum(switch => switch.cost.entries)}",
+    "{messages}",
+    "{done.costs.busiest()}",
+  ]
+  row.append(wait_cells(done.timings.map(timing => timing.acknowledged_at - timing.sent_at)))
+  row
+}
+
+pub fn comparison_table(runs: [List<Text>]) -> Text {
+  var rows: List<List<Text>> = [
+    [
+      "modes", "acknowledged", "switches", "entries", "messages", "busiest", "median wait",
+      "longest wait",
+    ],
+  ]
+  rows.extend(runs)
+  unicode.format_table(rows, [:left, :right, :right, :right, :right, :right, :right, :right])
 }

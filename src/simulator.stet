@@ -57,7 +57,7 @@ fn Simulation.new(plan: Workload) -> Simulation {
   modes = plan.modes else all_modes
   var simulation = Simulation {
     nodes: Cluster(plan.replicas, plan.clients.size, modes, overlap_window: timeout),
-    costs: Ledger(modes.first_epoch().mode),
+    costs: Ledger(modes.first_epoch().mode, plan.replicas),
     links: Network(plan),
     callers: List.filled(plan.clients.size, Caller {}),
     timeout,
@@ -166,7 +166,7 @@ fn Simulation.act(edit self, actor: Node, step: fn(edit Cluster)) {
 
 fn Simulation.send(edit self, from: Node, ticket: Ticket) {
   to = recipient(@nodes.in_flight[ticket])
-  @costs.note_sent(@now, @nodes.in_flight[ticket], is_to_self: from == to)
+  @costs.note_sent(@now, @nodes.in_flight[ticket], from, to)
   times = @links.arrivals(@now, from, to)
   first = times.first() else return @nodes.lose(ticket)
   @schedule(first, :arrival(from, ticket))

@@ -79,6 +79,16 @@ pub fn parse(text: Str) -> Workload {
   workload
 }
 
+pub fn Workload.has_modes_line(self) -> Bool {
+  @modes is not none or @steps.any(((_, step)) => step is :modes(_))
+}
+
+// Has the workload run under this list from start to end.
+pub fn Workload.replace_modes_lines(edit self, modes: Modes) {
+  @modes = modes
+  @steps.retain(((_, step)) => step is not :modes(_))
+}
+
 fn is_client_name(name: Str) -> Bool {
   is_like_replica = name.strip_prefix("r") is some(rest) and rest.to_u64() is not none
   not is_like_replica and not keywords.has(name)
