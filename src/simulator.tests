@@ -470,7 +470,8 @@ test "rivals stay in the order of their handovers, even if their times are out o
 type Twins {
   replicas: List<Replica>,
   clients: List<Client>,
-  sent: List<Envelope> = [],  // This leaves out a replica's messages to itself.
+  sent: List<Envelope> = [],       // This leaves out a replica's messages to itself.
+  sent_by: Map<Int, Int> = Map(),  // This is how many of those each replica sent.
   causes: Map<Epoch, Cause> = Map(),
   inherited: Map<Epoch, Int> = Map(),  // This is the size of each epoch's starting history.
   asked_in: Map<RequestId, Epoch> = Map(),
@@ -482,7 +483,9 @@ fn Twins.hear(edit self, envelope: Envelope, now: Int) {
     :to_replica(id, message) => {
       for reply in @replicas[id].receive(message, now) {
         if reply is :to_replica(_, :freeze(epoch, cause)) { @causes[epoch] = cause }
-        if recipient(reply) != :replica(id) { @sent.push(reply) }
+        if recipient(reply) == :replica(id) { continue }
+        @sent.push(reply)
+        @sent_by.increment(id)
       }
 
       _ = @inherited.get_or_insert(@replicas[id].served, @replicas[id].history.entries.size)
@@ -604,4 +607,14 @@ test "the report's causes and costs are those of the messages that the nodes sen
   modes = sections.first_where(each => each.starts_with("mode")) else panic("there's a mode table")
   expect modes.lines()[1..].map(row => row.words().list()[2].to_int())
     == Mode.all.map(mode => Int.of(heard.sent.count(each => service_mode(each) == mode)))
+}
+
+test "a comparison's messages, and its busiest replica's, are those that the nodes sent" (
+  seed: u32,
+  replicas: FewReplicas,
+) {
+  plan = workload.parse(troubled_workload(seed, replicas))
+  heard = overhear(plan)
+  expect report.comparison_row("run", run(plan))[4..6]
+    == ["{heard.sent.size}", "{heard.sent_by.values().max() else 0}"]
 }

@@ -1,0 +1,92 @@
+// Compares each row with the ordinary report of a workload whose text was edited to be that run.
+import random
+import ./samples { mode_lists, with_mode_lines }
+
+type FewReplicas = Int where 1 <= it <= 5
+
+// A fault may be for good, so that switches go unfinished and requests unanswered.
+fn plain_workload(seed: u32, replicas: FewReplicas) -> Text {
+  var rng = random.new(seed), text = "seed {seed}\nreplicas {replicas}\n"
+  for name in ["ann", "bob", "cy"] {
+    pace = rng.below(2) * rng.below(80)
+    text += "at {rng.below(300)} {name} add x 1 times {rng.between(1, 20)} every {pace}\n"
+    replica = "r{rng.between(1, replicas)}"
+    (fault, repair) = match rng.below(4) {
+      0 => ("crash {replica}", "restart {replica}")
+      1 => ("partition {name} {replica}", "heal")
+      2 => ("duplicate {rng.below(100)}%", "duplicate 0%")
+      else => ("lose {rng.below(30)}%", "lose 0%")
+    }
+
+    at = rng.below(600)
+    text += "at {at} {fault}\n"
+    if rng.below(4) > 0 { text += "at {at + rng.below(600)} {repair}\n" }
+  }
+
+  text
+}
+
+fn number(word: Str) -> Int {
+  word.replace(",", "").to_int() else panic("the word isn't a number")
+}
+
+// What the ordinary report says, in a row's order. It has nothing on the busiest replica.
+type Reading { counts: List<Int>, waits: Text, is_complete: Bool }
+
+fn read_report(text: Str) -> Reading {
+  plan = workload.parse(text)
+  printed = report.render(simulator.run(plan), plan.clients.keys(), lists_requests: true)
+  var acknowledged = 0, wanted = 0, switches = 0, entries = 0, messages = 0, waits = List<Int>()
+  for line in printed.lines() {
+    match line.words().list() {
+      ["cost", _, _, sent, _, shipped, ..] => {
+        messages += number(sent)
+        entries += number(shipped)
+      }
+      ["direct" | "chain" | "majority", _, sent, ..] => messages += number(sent)
+      [_, _, "add", _, _, _, _, from, "ms", to, "ms"] => waits.push(number(to) - number(from))
+      [some_of, "of", all, _, "acknowledged,", "with", finished, _] => {
+        acknowledged = number(some_of)
+        wanted = number(all)
+        switches = number(finished)
+      }
+      else => {}
+    }
+  }
+
+  waits.sort()
+  Reading {
+    counts: [acknowledged, switches, entries, messages],
+    waits: if waits.last() is some(longest) {
+      "{waits[waits.size / 2]} ms {longest} ms"
+    } else {
+      ""
+    },
+    is_complete: acknowledged == wanted,
+  }
+}
+
+test "each row agrees with the ordinary report for that run" (seed: u32, replicas: FewReplicas) {
+  plain = plain_workload(seed, replicas)
+  written = each(plain, with_mode_lines(plain, seed, span: 1000))
+  var runs = mode_lists.map(list => (list, read_report("modes {list}\n{plain}")))
+  if written != plain { runs.push(("as written", read_report(written))) }
+
+  compared = run(workload.parse(written))
+  rows = compared.text.lines()[1..]
+  expect rows.size == runs.size
+  for index, (name, reading) in runs {
+    cells = rows[index].strip_prefix("{name}  ") else panic("the row has another name")
+    words = cells.words().list()
+    expect words[..4].map(number) == reading.counts and words[5..].join(" ") == reading.waits
+  }
+
+  expect compared.is_complete == runs.all(((_, reading)) => reading.is_complete)
+}
+
+test "any modes line brings a fifth row, even one that lists all three" {
+  line = "{each("", "at 9 ")}modes majority chain direct"
+  rows = run(workload.parse("{line}\nat 0 ann get x")).text.lines()
+  expect rows.size == 6 and rows[5].starts_with("as written  ")
+  expect rows[5].words().list()[2..] == rows[1].words().list()[3..]
+}
