@@ -2,7 +2,7 @@
 // message is delivered, lost or duplicated next, and can't forge or alter one.
 import ./agreement
 import ./client { Client }
-import ./epochs { ReplicaCount, ReplicaId }
+import ./epochs { Epoch, Mode, ReplicaCount, ReplicaId }
 import ./handover
 import ./history { ClientId, History, Operation, Request, RequestId }
 import ./messages { Envelope, ToClient, ToReplica }
@@ -71,6 +71,16 @@ pub type Cluster {
       }
     }
   }
+  // No attempt to switch to a mode begins unless every replica lists it. A freeze that's on its
+  // way stays so, and may be doubled, whatever becomes of the list.
+  claim every method {
+    every _, envelope in @in_flight { may_be_in_flight(envelope, @replicas, old @in_flight) }
+  }
+  // The replicas all have the same list, and only the operator changes it.
+  claim every node in @replicas { node.modes == @replicas[0].modes }
+  claim every method except [set_modes] {
+    every id, node in @replicas { node.modes == (old @replicas)[id].modes }
+  }
   // The rest is what it takes to prove those.
   claim agreement.is_sound(@world) and @replicas.size == @world.replicas
   claim every id, node in @replicas { node.id == id and agreement.describes(@world, node) }
@@ -83,12 +93,35 @@ pub type Cluster {
   claim precedence.is_respected(@submitted, @world)
   claim every receipt in @acknowledged { agreement.is_acknowledged(@world, receipt) }
 
+spec fn may_be_in_flight(
+  envelope: Envelope,
+  nodes: [Replica],
+  earlier: Map<Ticket, Envelope>,
+) -> Bool {
+  :to_replica(_, :freeze(next, _)) = envelope else return true
+  (every node in nodes { node.modes.has(next.mode) })
+    or any _, other in earlier { other is :to_replica(_, :freeze(same, _)) and same == next }
+}
+
+spec fn is_first(epoch: Epoch, modes: Modes) -> Bool {
+  epoch.leader == 0 and modes.has(epoch.mode) and every mode: Mode {
+    if modes.has(mode) { Int(epoch.mode) <= Int(mode) }
+  }
+}
+
 pub fn Cluster.new(
   replicas: ReplicaCount,
   clients: Size,
   modes: Modes,
   overlap_window: Int,
 ) -> Cluster {
+  // Every node starts in the quickest listed mode, led by r1.
+  claim every node in result.replicas {
+    node.modes == modes and node.promised == node.served and is_first(node.served, modes)
+  }
+
+  claim every node in result.clients { is_first(node.epoch, modes) }
+
   first = modes.first_epoch()
   Cluster {
     replicas: List.filled_by(replicas, id => Replica(id, replicas, modes, overlap_window)),
@@ -166,6 +199,8 @@ pub fn Cluster.time_out(edit self, id: ClientId) {
 
 // The operator needs no messages, and so reaches even a replica that's down or cut off.
 pub fn Cluster.set_modes(edit self, modes: Modes) {
+  claim every node in @replicas { node.modes == modes }
+
   for edit node in @replicas { node.set_modes(modes) }
 }
 
@@ -244,6 +279,7 @@ fn Cluster.deliver_to_client(edit self, id: ClientId, message: ToClient) {
 fn Cluster.post(edit self, take envelopes: List<Envelope>) {
   proved require every envelope in envelopes { agreement.is_true(@world, envelope) }
   proved require every envelope in envelopes { @submitted.cover_message(envelope) }
+  proved require every envelope in envelopes { may_be_in_flight(envelope, @replicas, @in_flight) }
 
   for envelope in take envelopes {
     @in_flight[@next_ticket] = envelope

@@ -60,6 +60,25 @@ pub fn Replica.receive(edit self, take message: ToReplica, now: Int) -> List<Env
   // A freeze always takes hold.
   claim if old message is :freeze(next, _) { not @promised.is_before(next) }
 
+  // It asks for a switch only to a listed mode, and no message changes the list.
+  claim @modes == old @modes
+  claim every sent in result {
+    if sent is :to_replica(_, :freeze(next, _)) { @modes.has(next.mode) }
+  }
+
+  // It's bound for an unlisted mode only if it's told of a switch that's under way already.
+  claim @promised == old @promised
+    or @modes.has(@promised.mode)
+    or old message is :freeze(_, _) | :start(_, _)
+
+  // Once a leader has added a request in an unlisted mode, it's leading a switch to a sturdier one.
+  claim if old message is :request(_, _)
+      and @history.entries.size > (old @history).entries.size
+      and @served.leader == @id
+      and not @modes.has(@served.mode) {
+    @has_frozen(@served) and @promised.leader == @id and Int(@promised.mode) > Int(@served.mode)
+  }
+
   claim conduct.may_become(old self, old message, self)
   claim conduct.may_keep(old self, old message, self)
   claim every sent in result { conduct.may_send(old self, old message, self, sent) }

@@ -85,6 +85,8 @@ pub fn Workload.has_modes_line(self) -> Bool {
 
 // Has the workload run under this list from start to end.
 pub fn Workload.replace_modes_lines(edit self, modes: Modes) {
+  claim if is_within_limit(old self) { is_within_limit(self) }
+
   @modes = modes
   @steps.retain(((_, step)) => step is not :modes(_))
 }
