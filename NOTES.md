@@ -1,7 +1,7 @@
 # Notes
 
 ## Open questions
-None.
+- Which mode should an `operator` cause name if its leader missed a switch? A leader of the direct mode that was cut off while the others moved to the majority can still lead a switch of its own. That's reported as `majority -> majority`, with `operator: direct is no longer allowed`. The cause names the mode that the leader was leaving, since the majority is always allowed.
 
 ## Rules that must always hold
 1. A request that was acknowledged in one mode is in the same position, with the same answer, in every later mode.
@@ -34,7 +34,6 @@ They all hold under every list of modes, however it changes midstream.
 - A roll call is decided once, when the last replica answers. A doubled answer doesn't reopen it.
 - A switch's mode is chosen from the list as it is when the attempt begins, even if the complaint or the roll call was sent under another list.
 - A leader leaves an unlisted mode only on a request that's new to its history, and not on a retry.
-- An `operator` cause names the mode that the switch's leader was serving. If a rival switch finished first, the title has the rival's mode as the one that was left.
 - Of several `modes` settings, the last counts. An empty list is refused as one without `majority`.
 - A comparison has its `as written` row even if the workload's only `modes` line lists all three.
 - An idle service starts no switch.

@@ -128,6 +128,25 @@ test "a switch that's under way carries on, though its mode is no longer listed"
     == [(3, :chain, 9), (109, :majority, 115)]
 }
 
+// r3 leads the direct mode, and is cut off while the others move to the majority.
+test "a leader that missed a switch names the mode that it was still serving" {
+  done = simulate_text("""
+    delay 3 3
+    at 0 crash r2
+    at 0 ann get x
+    at 100 restart r2
+    at 100 bob get x times 10 every 30
+    at 500 partition r3
+    at 500 ann get x
+    at 700 heal
+    at 700 modes majority
+    at 700 bob get x
+    """)
+  last = done.costs.switches()[3]
+  expect (last.from, last.to.mode, last.cause) == (:majority, :majority, :operator(:direct))
+  expect done.is_complete()
+}
+
 // The client sends three messages at first, three at each of 199 timeouts, and 198 complaints.
 test "a new list isn't a fault, and so doesn't keep a client from giving up" {
   done = simulate_text("at 0 partition ann\nat 0 ann get x\nat 1000000000 modes majority")
