@@ -8,6 +8,8 @@ A simulator of a replicated record service that changes its protocol as it runs.
 | chain | The head orders it, it passes through every replica, and the tail answers. | for the majority on a failure, or direct once it's quiet |
 | majority | A leader orders it, and more than half of the replicas vote for it. | for a new leader on a failure, or a quicker mode once every replica is back |
 
+That's with all three modes listed, as they are by default. "Choosing the modes" says how to do without some.
+
 To switch, one replica asks the others to freeze. Each stops signing for work in the old mode, and replies with its history. Once a majority has replied, the longest history from the latest *epoch* (one stretch of one mode) starts the next.
 
 ## Running it
@@ -15,6 +17,7 @@ To switch, one replica asks the others to freeze. Each stops signing for work in
     stet build
     tmp/main workloads/day.txt
     tmp/main workloads/storm.txt --seed 7
+    tmp/main workloads/day.txt --compare
     echo 'at 0 ann add stock 5 times 3' | tmp/main --requests
 
 The first report begins:
@@ -49,18 +52,64 @@ Settings come first. Times are in milliseconds, up to 1,000,000,000, and `#` sta
 | `replicas 3` | There are replicas r1 to r3, as by default. The most is 99. |
 | `delay 2 5` | A message takes 2 to 5 ms, as by default. The most is 60,000. |
 | `seed 1` | The seed for the network's choices, which is 1 by default. |
+| `modes direct majority` | Only these modes may be used. The default is all three. |
 | `at 0 ann put stock 9` | The client ann sets a record to a 64-bit number. |
 | `at 5 ann get stock` | She reads it. A client sends one request at a time, and queues the rest. |
 | `at 9 bob add stock -1 times 20 every 30` | A missing record counts as 0, and an overflow changes nothing. Any request can take `times`, with or without `every`. |
 | `at 50 crash r2`, `at 90 restart r2` | The replica is down in between, and keeps its state. |
 | `at 50 partition r1 ann`, `at 90 heal` | These nodes can reach only each other in between. |
 | `at 0 lose 5%`, `at 0 duplicate 5%`, `at 0 stall 5%` | From then on, this share of messages is lost, doubled, or delivered late and out of order. |
+| `at 500 modes majority` | From then on, only these modes may be used. |
 
 Lines for the same millisecond happen in the file's order. A line with `times` acts exactly as that many lines would, written in its place, each with its own time.
 
+## Choosing the modes
+
+From quickest to sturdiest, the modes are direct, chain and majority. A `modes` line lists them in any order, each at most once, and has to include `majority`. No client may be called `modes`.
+
+- The service starts in the setting's quickest mode, led by r1. That isn't a switch.
+- Contention leads to the chain if it's listed, and otherwise to the majority. Failure always leads to the majority.
+- A quiet chain stays unless direct is listed.
+- Once every replica answers a roll call, the majority gives way to direct if it's quiet and direct is listed, else to the chain if that's listed, and else stays. While only the majority is listed, no roll is called.
+
+An `at` line replaces the list at once, without messages, at every replica, even one that's down or cut off. It isn't a fault, and switches under way carry on. When the leader of an unlisted mode next adds a request to its history, it handles the request as usual. Then it leads a switch to the next sturdier listed mode, with a cause like `operator: chain is no longer allowed`.
+
+### Planning maintenance
+
+List only the majority a while before the replica goes down, and list the others again when it's back. An idle service starts no switch, so make sure that a request comes in between. workloads/maintenance.txt does this:
+
+    at 200 modes majority
+    at 200 ops get stock
+
+    at 300 crash r3
+    at 600 restart r3
+    at 600 modes direct chain majority
+
+There the longest wait is 28 ms. Without the `modes` lines it's 79 ms, since a client has to time out before the service switches. `--compare` shows both.
+
+### Comparing them
+
+`--compare` runs the workload under each of the four lists, with the same seed and without its own `modes` lines. If it has any, a fifth run, `as written`, keeps them. It prints only a table, which for workloads/day.txt is:
+
+    modes                  acknowledged  switches  entries  messages  busiest  median wait  longest wait
+    direct chain majority            86         4      797       540      198        11 ms         85 ms
+    direct majority                  86         2      360       571      270        10 ms         26 ms
+    chain majority                   86         2      475       458      186        13 ms         80 ms
+    majority                         86         0        0       502      259        10 ms         13 ms
+
+- `switches` counts those that finished.
+- `entries` is all that switches shipped, finished or not.
+- `messages` is the modes' and the switches' together.
+- `busiest` is the most of those messages that any one replica sent.
+- The waits are over all acknowledged requests, and are blank if there are none.
+
+So on that day, staying in the majority has the shortest waits, and doing without direct sends the fewest messages.
+
+A comparison exits with 0 if every run acknowledged every request, and otherwise with 1. It works with `--seed`, and is refused with `--requests`. The limit on requests is on each run. The runs go one at a time, so it takes about the memory of the largest, and the time of them all.
+
 ## What's proved
 
-These hold for the nodes that the simulator runs, with 1 to 99 replicas and any number of clients, however messages are lost, duplicated or reordered and whenever timeouts fire.
+These hold for the nodes that the simulator runs, with 1 to 99 replicas and any number of clients, however messages are lost, duplicated or reordered, whenever timeouts fire and however the list of modes changes.
 
 - An acknowledged request has the same position and answer at every replica that has started a later epoch. No position is acknowledged for two requests, and no request in two positions (`Cluster`).
 - A replica that's told to freeze an epoch does so for good. It never adds to that epoch's history or signs for a request in it again (`Replica.receive`, `Cluster`). What it signed earlier may still reach a client afterward.
@@ -69,31 +118,35 @@ These hold for the nodes that the simulator runs, with 1 to 99 replicas and any 
 - A request is ordered after all those that were acknowledged, to any client, before it was made (`Cluster`).
 - At every moment, the longest history of the latest epoch has every acknowledged request in its position. Each acknowledged answer is the one that a single copy would give after the requests before it in that history (`Cluster.history`). Those may include requests that weren't acknowledged, which a later switch may still reorder or replace, though never so as to change an acknowledged answer.
 - A replica that applies the leader's entry always gets the leader's position and answer (`History.replay`).
+- Every node starts in the quickest mode of the list that it's given, led by r1 (`Cluster.new`). The replicas always have the same list, which only the operator changes, and no attempt to switch to a mode begins while it isn't on that list (`Cluster`).
+- When the leader of an unlisted mode adds a client's request to its history, it freezes that mode, to lead a switch to a sturdier one that's listed (`Replica.receive`).
 
 Of the attempts that were recorded, each one that started its mode becomes a switch, and a switch's leader, cause, time and end all come from one attempt. Its counts of messages, entries and retries are those recorded for that attempt and for the failed ones just before it in the order of epochs, whenever they were made, and the time that it keeps for its last attempt is the latest at which one of those began (`Ledger.switches`).
 
-No workload is run if the requests that were read from it, with their repeats, are over the limit (`parse`, `simulator.run`).
+No workload is run if the requests that were read from it, with their repeats, are over the limit. That goes for each run of a comparison too (`parse`, `simulator.run`).
 
 The proofs stop at the cluster, the ledger and that limit. They don't cover how the simulator drives the cluster and fills the ledger, or the report that reads them. Nothing proves that any request is acknowledged, or that the program never panics: an index or a count that went out of range would stop it.
 
 ## What's only tested
 
-These are tried on generated workloads with faults:
+These are tried on generated workloads with faults, and most of them under changing lists of modes too:
 
 - That requests are acknowledged at all, once the network settles with a majority in reach.
 - That each try at a request costs only a few messages for each replica, however many are doubled.
-- That the majority mode ends soon after every replica is back, even under a crowd, and doesn't give way to a quicker mode while one stays down.
+- That, with every mode listed, the majority mode ends soon after every replica is back, even under a crowd, and doesn't give way to a quicker mode while one stays down.
 - That the workload's requests are the ones that the clients make, and that the printed requests, answers, times, waits and final records are right. The answers and records are compared with a plain map's.
 - That a workload within the limit isn't refused for its size, and that one over it is refused at the right line.
 - That a workload gives the same report whether its repeats use `times` or are written out.
 - The recording and printing of each switch's cause, history and cost, and of each mode's messages. The counts are compared with what a twin of each node sends.
 - That a cost says `the last at` just when one of its attempts began after the switch was over.
 - That no switch is dated before the request named in its cause was sent, and that no finished switch is listed after one that began only when it was already over.
+- That the list that the replicas go by is the one in the workload's setting, or in its latest `modes` line.
+- That each row of a comparison agrees with the ordinary report for that run. `busiest` is compared with what the twins send.
 
-What counts as quiet is compared with a slow model. Otherwise, which mode is chosen and when, the workload format, the simulated network and the exit codes are tested mostly by examples.
+What counts as quiet is compared with a slow model. Otherwise, which mode is chosen and when, the workload format, the simulated network and the exit codes are tested mostly by examples. Memory was only measured by hand.
 
 ## The code in src/
 
-- The nodes' rules are in replica and client, with messages, epochs, receipts, handover, history, backlog and monitor. cluster joins the nodes.
+- The nodes' rules are in replica and client, with messages, epochs, modes, receipts, handover, history, backlog and monitor. cluster joins the nodes.
 - The proof is in single_copy (what the right answers are), conduct (what a replica may do), worlds (why a handover is safe), agreement (why each step keeps that so), origins (where requests come from) and precedence (why they stay in order).
-- The command is in main, with workload, simulator, network, ledger and report.
+- The command is in main, with workload, simulator, network, ledger, report and comparison.

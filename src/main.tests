@@ -3,6 +3,7 @@ import server/scenarios { CommandResult, run_command }
 
 const day: Str = embed "../workloads/day.txt"
 const storm: Str = embed "../workloads/storm.txt"
+const maintenance: Str = embed "../workloads/maintenance.txt"
 
 fn with_tool(scene: fn()) {
   scenarios.run(main, autostart: false, files: [("day", day), ("storm", storm)], scene)
@@ -712,6 +713,16 @@ test "the sample day goes through every mode and back" with scenarios {
       "  cause    recovery: every replica answers, but requests overlapped lately",
       "Switch 4 at 1605 ms: chain -> direct, led by r2",
       "  cause    quiet: requests stopped overlapping",
+    ]
+  })
+}
+
+test "the sample maintenance brings no failure" with scenarios {
+  with_tool(() => {
+    lines = run_command("--seed {each(1..6)}", input: maintenance).stdout.lines()
+    expect lines.filter(line => line.starts_with("  cause")) == [
+      "  cause    operator: direct is no longer allowed",
+      "  cause    recovery: every replica answers, and it's quiet",
     ]
   })
 }
