@@ -90,3 +90,12 @@ test "any modes line brings a fifth row, even one that lists all three" {
   expect rows.size == 6 and rows[5].starts_with("as written  ")
   expect rows[5].words().list()[2..] == rows[1].words().list()[3..]
 }
+
+// Two of five replicas can ship their histories to each other, but can't start a mode.
+test "a switch that never finished counts in the entries and messages, but not in the switches" {
+  text = "replicas 5\nat 0 partition r1 r2 ann\nat 0 ann add x 1"
+  reading = read_report(text)
+  expect reading.counts[1] == 0 and reading.counts[2] > 0
+  expect run(workload.parse(text)).text.lines()[1].words().list()[3..7].map(number)
+    == reading.counts
+}
