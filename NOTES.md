@@ -1,7 +1,7 @@
 # Notes
 
 ## Open questions
-- Which mode should an `operator` cause name if its leader missed a switch? A leader of the direct mode that was cut off while the others moved to the majority can still lead a switch of its own. That's reported as `majority -> majority`, with `operator: direct is no longer allowed`. The cause names the mode that the leader was leaving, since the majority is always allowed.
+- What should a `lead` line do if the mode is no longer listed? A switch "in the same mode" would break rule 12, and doing nothing would break rule 14. So the replica tries for the next sturdier mode that's listed, and the cause is still `operator: r2 was told to lead`.
 
 ## Rules that must always hold
 1. A request that was acknowledged in one mode is in the same position, with the same answer, in every later mode.
@@ -17,13 +17,15 @@
 11. No workload over the limit is run, and none within it is refused for its size. In a comparison, the limit is on each run.
 12. No attempt to switch to a mode begins while that mode isn't listed, and the service never starts in a mode that its setting leaves out.
 13. Each row of a comparison agrees with the ordinary report for that run.
+14. With no faults and no rival switch, the replica that's told to lead becomes the leader.
+15. Moving the lead never loses or moves an acknowledged request, or applies a request twice.
 
-They all hold under every list of modes, however it changes midstream.
+They all hold under every list of modes, however it changes midstream, and however the lead is moved.
 
 ## Other rules
 - A replica may crash, but never lies or loses its disk.
 - A request that was never acknowledged may take effect, at most once. A client that gives up can't tell whether it did.
-- A client gives up at the 200th timeout of one request after the workload's last fault line, which a `modes` line isn't, and doesn't send its remaining requests. Lasting heavy loss, such as 60%, can bring that about even with every replica up.
+- A client gives up at the 200th timeout of one request after the workload's last fault line, which a `modes` or `lead` line isn't, and doesn't send its remaining requests. Lasting heavy loss, such as 60%, can bring that about even with every replica up.
 - There are no checkpoints, so a switch's cost grows with the run. Where switches keep coming, as with 30% loss, twice the requests take at least four times as long to simulate.
 - A client's timeout is (replicas + 3) × the longest delay + 1 ms. Once a request is old, it's an eighth of the request's age, up to an hour.
 - A client complains at its second timeout in an epoch, or its third in the majority mode. It asks the replica after the leader to lead the switch, and the next one at each further timeout.
@@ -36,7 +38,10 @@ They all hold under every list of modes, however it changes midstream.
 - A leader leaves an unlisted mode only on a request that's new to its history, and not on a retry.
 - Of several `modes` settings, the last counts. An empty list is refused as one without `majority`.
 - A comparison has its `as written` row even if the workload's only `modes` line lists all three.
-- An idle service starts no switch.
+- The cause `operator: direct is no longer allowed` names the mode that its leader was leaving. If that leader missed a switch, it may head a switch such as `majority -> majority`.
+- An idle service starts no switch, unless a replica is told to lead.
+- The latest epoch that a replica knows of is the latest that it has frozen for or started, which is the one that it redirects clients to. A request or a roll call from a later epoch doesn't count.
+- A replica that's told to lead before it has heard of another switch is that switch's rival, even if the other is over. If it still takes itself for the leader, it does nothing.
 - Of two rival switches, the one with the higher epoch number wins. With the same number, majority beats chain and chain beats direct, and then the higher leader wins.
 - A millisecond's lines, and their repeats, happen before any message or timeout of that millisecond.
 - Only a workload's first bad line is reported. A line that's over the limit and also wrong in another way gets the other message.
