@@ -204,6 +204,12 @@ pub fn Cluster.set_modes(edit self, modes: Modes) {
   for edit node in @replicas { node.set_modes(modes) }
 }
 
+// Telling a replica takes no message either, but the switch that it begins is an ordinary one.
+pub fn Cluster.tell_to_lead(edit self, id: ReplicaId) {
+  sent = @replicas[id].take_lead()
+  @post(sent)
+}
+
 pub fn Cluster.deliver(edit self, ticket: Ticket, now: Int) {
   envelope = @in_flight.swap_remove(ticket) else panic("the message isn't in flight")
   match take envelope {

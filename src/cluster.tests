@@ -41,6 +41,20 @@ test "contention brings the chain, and a failure the majority mode" {
   expect nodes.acknowledged[3].entry.outcome == :value(4)
 }
 
+test "the lead moves with the history, and a request that's caught by it counts once" {
+  var nodes = Cluster(3, 1, each(all_modes, no_direct, majority_only), overlap_window: 0)
+  first = nodes.replicas[0].served
+  nodes.submit(0, add_one())
+  nodes.deliver_all()
+
+  nodes.submit(0, add_one())
+  nodes.tell_to_lead(2)
+  nodes.deliver_all()
+  expect nodes.replicas.all(node => node.served == first.next(first.mode, 2))
+  expect nodes.acknowledged.map(receipt => receipt.entry.outcome) == [:value(1), :value(2)]
+  expect nodes.history().records["stock"] == 2
+}
+
 test "half of the replicas acknowledge nothing" {
   var nodes = Cluster(4, 1, all_modes, overlap_window: 0)
   nodes.submit(0, add_one())
@@ -56,11 +70,13 @@ const lists: List<Modes> = [all_modes, no_chain, no_direct, majority_only]
 test "the rules hold whatever the network does" (seed: u32, replicas: FewReplicas) {
   var rng = random.new(seed)
   changes_modes = each(false, true)
+  moves_lead = each(false, true)
   first = if changes_modes { lists[rng.below(4)] } else { all_modes }
   var nodes = Cluster(replicas, 3, first, overlap_window: 0)
   var earliest = [0; 3]  // A request has to come after all that were acknowledged before it began.
   for _ in 0..1500 {
     if changes_modes and rng.below(100) == 0 { nodes.set_modes(lists[rng.below(4)]) }
+    if moves_lead and rng.below(100) == 0 { nodes.tell_to_lead(rng.below(replicas)) }
     id = rng.below(3)
     known = nodes.acknowledged.size
     if nodes.clients[id].pending is none and rng.below(8) == 0 {

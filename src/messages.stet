@@ -12,6 +12,7 @@ pub type Cause =
   | quiet                      // Requests have stopped overlapping.
   | recovered(is_quiet: Bool)  // Every replica answers again.
   | operator(Mode)             // This mode, which the leader was serving, is no longer listed.
+  | told_to_lead(ReplicaId)    // The operator wants this replica to be the leader.
 
 // A leader numbers each sending of a receipt, so that a retry can be told from a doubled message.
 pub type Trip = Size
@@ -38,12 +39,13 @@ pub type ToClient =
 pub type Envelope = to_replica(ReplicaId, ToReplica) | to_client(ClientId, ToClient)
 
 // Returns none if the service should stay where it is.
-pub fn Cause.next_mode(self, modes: Modes) -> Mode? {
+pub fn Cause.next_mode(self, current: Mode, modes: Modes) -> Mode? {
   match self {
     :quiet | :recovered(true) if modes.has(:direct) => :direct
     :contention(_) | :recovered(_) | :operator(:direct) if modes.has(:chain) => :chain
     :contention(_) | :timeout(_) | :operator(_) => :majority
     :quiet | :recovered(_) => none
+    :told_to_lead(_) => modes.this_or_sturdier(current)
   }
 }
 

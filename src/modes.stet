@@ -15,6 +15,11 @@ pub fn Modes.has(self, mode: Mode) -> Bool {
   }
 }
 
+// Returns this mode if it's listed, or else the next sturdier one that is.
+pub fn Modes.this_or_sturdier(self, mode: Mode) -> Mode {
+  if @has(mode) { mode } else if mode is :direct and @chain { :chain } else { :majority }
+}
+
 pub fn Modes.words(self) -> Text {
   Mode.all.filter(mode => @has(mode)).map(mode => mode.name).join(" ")
 }

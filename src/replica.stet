@@ -100,6 +100,12 @@ pub fn Replica.receive(edit self, take message: ToReplica, now: Int) -> List<Env
 // This starts no switch, and stops none. A leader leaves an unlisted mode at its next new request.
 pub fn Replica.set_modes(edit self, modes: Modes) { @modes = modes }
 
+// Makes one attempt to lead the epoch after the latest that it knows of, started or not.
+pub fn Replica.take_lead(edit self) -> List<Envelope> {
+  if @served == @promised and @served.leader == @id { return [] }
+  @lead_switch(@promised, :told_to_lead(@id))
+}
+
 pub fn Replica.has_frozen(self, epoch: Epoch) -> Bool { epoch.is_before(@promised) }
 
 fn Replica.on_request(edit self, epoch: Epoch, request: Request, now: Int) -> List<Envelope> {
@@ -175,7 +181,7 @@ fn Replica.on_present(edit self, replica: ReplicaId, epoch: Epoch, roll: Roll) -
 
 // The freeze goes to this replica too, so that even a lone replica's switch can be observed.
 fn Replica.lead_switch(edit self, abandoned: Epoch, cause: Cause) -> List<Envelope> {
-  mode = cause.next_mode(@modes) else return []
+  mode = cause.next_mode(abandoned.mode, @modes) else return []
   next = abandoned.next(mode, @id)
   sent = @on_freeze(next)
   sent + broadcast(@replicas, :freeze(next, cause))

@@ -246,3 +246,41 @@ test "a roll call is decided by the list as it is at the last answer" {
   other.set_modes(majority_only)
   expect other.hear_roll(1) == []
 }
+
+test "a replica that's told to lead tries for the next epoch, in the same mode" {
+  epoch = each(first_epoch, chain_epoch, majority_epoch)
+  var replica = serving(1, epoch, [])
+  next = epoch.next(epoch.mode, 1)
+  own = FrozenReply { replica: 1, next, served: epoch, history: History() }
+  freeze = ToReplica.freeze(next, :told_to_lead(1))
+  expect replica.take_lead() == [
+    :to_replica(1, :frozen(own)),
+    :to_replica(0, freeze),
+    :to_replica(1, freeze),
+    :to_replica(2, freeze),
+  ]
+}
+
+test "a leader that's told to lead does nothing, even in an unlisted mode" {
+  var leader = serving(0, chain_epoch, [7], each(all_modes, majority_only))
+  expect leader.take_lead() == [] and leader.promised == chain_epoch
+}
+
+test "a replica that's told to lead goes by an epoch that hasn't started, even its own" {
+  var replica = serving(0, chain_epoch, [])
+  unstarted = chain_epoch.next(:majority, each(0, 2))
+  _ = replica.receive(:freeze(unstarted, crowded), 0)
+  expect switch_in(replica.take_lead()) == (:majority, :told_to_lead(0))
+  expect replica.promised == unstarted.next(:majority, 0)
+}
+
+test "a replica that's told to lead an unlisted mode tries for the next sturdier one" {
+  (epoch, modes, next) = each(
+    (first_epoch, no_direct, Mode.chain),
+    (first_epoch, majority_only, Mode.majority),
+    (chain_epoch, no_chain, Mode.majority),
+    (chain_epoch, majority_only, Mode.majority),
+  )
+  var replica = serving(1, epoch, [], modes)
+  expect switch_in(replica.take_lead()) == (next, :told_to_lead(1))
+}

@@ -63,6 +63,7 @@ fn cause_text(cause: Cause, names: [Text]) -> Text {
     :recovered(true) => "recovery: every replica answers, and it's quiet"
     :recovered(false) => "recovery: every replica answers, but requests overlapped lately"
     :operator(left) => "operator: {left.name} is no longer allowed"
+    :told_to_lead(id) => "operator: {replica_name(id)} was told to lead"
   }
 }
 

@@ -594,6 +594,7 @@ fn cause_words(cause: Cause) -> Text {
     :recovered(true) => "recovery: every replica answers, and it's quiet"
     :recovered(false) => "recovery: every replica answers, but requests overlapped lately"
     :operator(left) => "operator: {left.name} is no longer allowed"
+    :told_to_lead(id) => "operator: r{id + 1} was told to lead"
   }
 }
 
