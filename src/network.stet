@@ -29,9 +29,11 @@ pub fn Network.apply(edit self, fault: Fault) {
   }
 }
 
+pub fn Network.is_down(self, id: ReplicaId) -> Bool { @crashed.has(id) }
+
 // A message needs this to hold both when it's sent and when it arrives.
 pub fn Network.connects(self, from: Node, to: Node) -> Bool {
-  if to is :replica(id) and @crashed.has(id) { return false }
+  if to is :replica(id) and @is_down(id) { return false }
   @cut_off.has(from) == @cut_off.has(to)
 }
 

@@ -81,10 +81,16 @@ fn Simulation.handle(edit self, next: Scheduled) {
   match next.event {
     :step(:fault(fault)) => @links.apply(fault)
     :step(:modes(modes)) => @nodes.set_modes(modes)
+    :step(:lead(id)) => @tell_to_lead(id)
     :step(:requests(batch)) => @enqueue(batch, next.order)
     :arrival(from, ticket) => @arrive(from, ticket)
     :timeout(request) => @time_out(request)
   }
+}
+
+fn Simulation.tell_to_lead(edit self, id: ReplicaId) {
+  if @links.is_down(id) { return }
+  @act(:replica(id), (edit nodes) => nodes.tell_to_lead(id))
 }
 
 // Only a line's next repeat is on the agenda, and it keeps the line's place in the order.

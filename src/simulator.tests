@@ -153,6 +153,42 @@ test "a new list isn't a fault, and so doesn't keep a client from giving up" {
   expect done.costs.messages_in(:direct) == 798
 }
 
+test "a lead line isn't a fault either" {
+  done = simulate_text("at 0 partition ann\nat 0 ann get x\nat 1000000000 lead r2")
+  expect done.costs.messages_in(:direct) == 798
+}
+
+// The epoch that each switch tried for, and when it started.
+fn outcomes(text: Str) -> List<(Epoch, Int?)> {
+  simulate_text("delay 3 3\n{text}").costs.switches().map(switch => (switch.to, switch.start?.at))
+}
+
+test "a lead line takes its turn in its millisecond" {
+  moved = first_epoch.next(:direct, 1)
+  expect outcomes("at 5 crash r2\nat 5 lead r2\nat 5 restart r2") == []
+  expect outcomes("at 5 crash r2\nat 5 restart r2\nat 5 lead r2") == [(moved, 11)]
+  expect outcomes("at 5 lead r2\nat 5 crash r2") == [(moved, none)]
+  expect outcomes("at 5 lead r2\nat 5 lead r2") == [(moved.next(:direct, 1), 11)]
+  expect outcomes("at 5 lead r2\nat 5 modes majority") == [(moved, 11)]
+  expect outcomes("at 5 modes majority\nat 5 lead r2") == [(first_epoch.next(:majority, 1), 11)]
+}
+
+test "of two replicas that are told to lead at once, the higher wins" {
+  lines = each("at 5 lead r2\nat 5 lead r3", "at 5 lead r3\nat 5 lead r2")
+  expect outcomes(lines) == [(first_epoch.next(:direct, 2), 11)]
+}
+
+test "a replica that missed a switch and is told to lead is only that switch's rival" {
+  missed = "at 0 crash r3\nat 0 ann get x\nat 100 restart r3\nat 100 lead r3"
+  expect outcomes(missed) == [(first_epoch.next(:majority, 1), 47)]
+}
+
+test "an attempt to lead that failed isn't made again, and doesn't block later requests" {
+  failed = "at 0 partition r2\nat 5 lead r2\nat 10 heal"
+  expect outcomes(failed) == [(first_epoch.next(:direct, 1), none)]
+  expect simulate_text("{failed}\nat 100 ann get x").is_complete()
+}
+
 test "without a majority the run ends, with nothing acknowledged" {
   done = simulate_text("at 0 {each("partition ann r1", "lose 100%")}\nat 0 ann add x 1 times 2")
   expect done.requests == 2 and done.timings == []

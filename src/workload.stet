@@ -24,7 +24,7 @@ pub type Fault =
 // A client wants this operation done a number of times, with `interval` milliseconds between them.
 pub data Batch { client: ClientId, operation: Operation, times: Int = 1, interval: Int = 0 }
 
-pub type Step = requests(Batch) | fault(Fault) | modes(Modes)
+pub type Step = requests(Batch) | fault(Fault) | modes(Modes) | lead(ReplicaId)
 
 pub data Workload {
   replicas: ReplicaCount = 3,
@@ -50,7 +50,7 @@ type Problem { text: Text }
 
 const keywords: List<Text> = [
   "get", "put", "add", "crash", "restart", "partition", "heal", "lose", "duplicate", "stall",
-  "modes",
+  "modes", "lead",
 ]
 
 pub fn replica_name(id: ReplicaId) -> Text { "r{id + 1}" }
@@ -145,11 +145,12 @@ fn Workload.step(self, at: Int, words: [Str]) -> Step {
     ["partition", _, ..] => :fault(:partition(words[1..].map(name => @node(name))))
     ["heal"] => :fault(:partition([]))
     ["modes", ..] => :modes(mode_list(words[1..]))
+    ["lead", name] => :lead(@replica(name))
     [word, share] if Mishap.from_name(word) is some(mishap) => {
       :fault(:percent(mishap, number(share.trim_suffix("%"), "the percentage", 0, 100)))
     }
     else => fail Problem {
-      text: "expected `CLIENT get KEY`, `CLIENT put|add KEY N`, `crash|restart REPLICA`, "
+      text: "expected `CLIENT get KEY`, `CLIENT put|add KEY N`, `crash|restart|lead REPLICA`, "
         + "`partition NODE...`, `heal`, `lose|duplicate|stall N%` or `modes MODE...`",
     }
   }

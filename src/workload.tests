@@ -16,6 +16,7 @@ test "every kind of line is read" {
     at 10 restart r1
     at 11 lose 5%
     at 12 modes direct majority
+    at 13 lead r5
     """)
 
   expect workload == Workload {
@@ -35,6 +36,7 @@ test "every kind of line is read" {
       (10, :fault(:restart(0))),
       (11, :fault(:percent(:lose, 5))),
       (12, :modes(Modes { direct: true, chain: false })),
+      (13, :lead(4)),
     ],
     requests: 8,
   }
@@ -73,6 +75,15 @@ test "a list of modes has the majority, and no unknown or repeated word" {
   expect problem_in("{modes} chain majority chain") == "1: chain is listed twice"
   expect problem_in("at 0 heal\nmodes majority") == "2: settings go above the first `at` line"
   expect problem_in("at 0 modes get x") == "1: a client can't be called modes"
+}
+
+test "a lead line names one replica, and no client is called lead" {
+  name = each("r0", "r4", "r02", "ann")
+  expect problem_in("at 0 ann get x\nat 5 lead {name}")
+    == "2: expected a replica from r1 to r3, but got {name}"
+  expect problem_in("at 0 lead{each("", " r1 r2")}").contains("`crash|restart|lead REPLICA`")
+  expect problem_in("at 0 lead get x") == "1: a client can't be called lead"
+  expect problem_in("at 0 ann get lead") == "no problem"
 }
 
 test "the last setting of the modes counts" {
@@ -129,7 +140,7 @@ test "a workload is accepted up to the limit, and refused at the line that passe
 
 const vocabulary: List<Text> = [
   "ann", "get", "add", "times", "every", "partition", "crash", "lose", "r1", "0", "-1",
-  "1000000000", "9223372036854775807", "modes", "majority",
+  "1000000000", "9223372036854775807", "modes", "majority", "lead",
 ]
 
 test "no mix of words makes the parser panic" (picks: List<u8>) {
