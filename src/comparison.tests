@@ -1,6 +1,6 @@
 // Compares each row with the ordinary report of a workload whose text was edited to be that run.
 import random
-import ./samples { mode_lists, with_mode_lines }
+import ./samples { mode_lists, with_lead_lines, with_mode_lines }
 
 type FewReplicas = Int where 1 <= it <= 5
 
@@ -67,7 +67,8 @@ fn read_report(text: Str) -> Reading {
 }
 
 test "each row agrees with the ordinary report for that run" (seed: u32, replicas: FewReplicas) {
-  plain = plain_workload(seed, replicas)
+  unled = plain_workload(seed, replicas)
+  plain = each(unled, with_lead_lines(unled, seed, replicas, span: 1000))
   written = each(plain, with_mode_lines(plain, seed, span: 1000))
   var runs = mode_lists.map(list => (list, read_report("modes {list}\n{plain}")))
   if written != plain { runs.push(("as written", read_report(written))) }

@@ -3,7 +3,7 @@
 import random
 import ./audit
 import ./history { Entry }
-import ./samples { mode_lists, with_mode_lines }
+import ./samples { mode_lists, with_lead_lines, with_mode_lines }
 
 type FewReplicas = Int where 1 <= it <= 5
 
@@ -58,6 +58,10 @@ fn random_script(seed: u32, replicas: FewReplicas) -> Script {
   }
 
   if each(false, true) { script.text = with_mode_lines(script.text, seed, span: 1000) }
+  if each(false, true) {
+    script.text = with_lead_lines(script.text, seed, replicas, span: 1000)
+  }
+
   script
 }
 
@@ -184,10 +188,15 @@ fn random_spellings(seed: u32, replicas: FewReplicas) -> Spellings {
   var rng = random.new(seed), both = Spellings { repeated: "", written_out: "" }
   both.add("seed {seed}\nreplicas {replicas}\ndelay 1 {rng.between(1, 3)}\n")
   changes_modes = each(false, true)
+  moves_lead = each(false, true)
   for _ in 0..rng.between(1, 14) {
     (at, name) = (rng.below(12), ["ann", "bob", "cy"][rng.below(3)])
     if changes_modes and rng.below(3) == 0 {
       both.add("at {rng.below(30)} modes {mode_lists[rng.below(4)]}\n")
+    }
+
+    if moves_lead and rng.below(3) == 0 {
+      both.add("at {rng.below(30)} lead r{rng.between(1, replicas)}\n")
     }
 
     if rng.below(3) == 0 {

@@ -1,6 +1,6 @@
 // Values that several modules' tests use.
 import random
-import ./epochs { Epoch, ReplicaId }
+import ./epochs { Epoch, ReplicaCount, ReplicaId }
 import ./history { ClientId, Entry, History, Operation, Request, RequestId }
 import ./modes { Modes }
 import ./receipts { Receipt }
@@ -51,6 +51,17 @@ pub fn with_mode_lines(text: Str, seed: u32, span: Int) -> Text {
   for _ in 0..rng.below(13) {
     at = if rng.below(3) == 0 { at + rng.below(2) * rng.below(20) } else { rng.below(span) }
     lines += "at {at} modes {mode_lists[rng.below(4)]}\n"
+  }
+
+  lines
+}
+
+// Up to eight `lead` lines in the first `span` ms, which bunch together in the same way.
+pub fn with_lead_lines(text: Str, seed: u32, replicas: ReplicaCount, span: Int) -> Text {
+  var rng = random.new(u64(seed) + 2), lines = "{text}\n", at = 0
+  for _ in 0..rng.between(1, 8) {
+    at = if rng.below(3) == 0 { at + rng.below(2) * rng.below(20) } else { rng.below(span) }
+    lines += "at {at} lead r{rng.between(1, replicas)}\n"
   }
 
   lines

@@ -6,13 +6,15 @@ import ./ledger { Cost, Switch }
 import ./messages { Cause }
 import ./replica { Replica }
 import ./report
-import ./samples { first_epoch, with_mode_lines }
+import ./samples { first_epoch, with_lead_lines, with_mode_lines }
 
 fn simulate_text(text: Str) -> Simulation { run(workload.parse(text)) }
 
-// A workload as it is, and with a list of modes that keeps changing.
-fn variants(text: Str, seed: u32, span: Int) -> List<Text> {
-  [text, with_mode_lines(text, seed, span)]
+// A workload as it is, and with a list of modes that keeps changing, each with and without
+// `lead` lines.
+fn variants(text: Str, seed: u32, replicas: ReplicaCount, span: Int) -> List<Text> {
+  unled: List<Text> = [text, with_mode_lines(text, seed, span)]
+  unled + unled.map(each => with_lead_lines(each, seed, replicas, span))
 }
 
 // The modes in which requests were acknowledged, in order.
@@ -321,7 +323,7 @@ test "after a storm of faults, every request has been answered as one copy would
   seed: u32,
   replicas: FewReplicas,
 ) {
-  plan = workload.parse(each(variants(stormy_workload(seed, replicas), seed, span: 4000)))
+  plan = workload.parse(each(variants(stormy_workload(seed, replicas), seed, replicas, span: 4000)))
   done = run(plan)
   receipts = done.nodes.acknowledged
   expect receipts.size == 160 and done.nodes.in_flight.is_empty()
@@ -353,7 +355,7 @@ fn noisy_workload(seed: u32, replicas: ReplicaCount) -> Workload {
 
   replica = "r{rng.between(1, replicas)}"
   text += "at {rng.below(span)} crash {replica}\nat {span} restart {replica}"
-  workload.parse(each(variants(text, seed, span)))
+  workload.parse(each(variants(text, seed, replicas, span)))
 }
 
 // A try takes at most six rounds of messages: three to switch, and three to be served. One doubled
@@ -397,7 +399,7 @@ fn divided_workload(seed: u32, replicas: FewReplicas) -> Text {
 
 fn troubled_workload(seed: u32, replicas: FewReplicas) -> Text {
   text = each(divided_workload(seed, replicas), stormy_workload(seed, replicas))
-  each(variants(text, seed, span: 3000))
+  each(variants(text, seed, replicas, span: 3000))
 }
 
 // When things happened, as seen in the nodes themselves and not in the ledger.
@@ -511,6 +513,42 @@ test "no attempt begins while its mode isn't listed, and the first mode is in th
   for epoch, at in watch(plan).first_frozen { expect listed_at(text, at).has(epoch.mode.name) }
 }
 
+// Clients come and go, and the list changes, but there's no fault.
+fn calm_workload(seed: u32, replicas: FewReplicas) -> Text {
+  var rng = random.new(seed)
+  var text = "seed {seed}\nreplicas {replicas}\ndelay 1 {rng.between(1, 20)}\n"
+  for client in 0..rng.below(4) {
+    text += "at {rng.below(1000)} c{client} add x 1 times 20 every {rng.below(100)}\n"
+  }
+
+  with_lead_lines(each(text, with_mode_lines(text, seed, span: 2000)), seed, replicas, span: 2000)
+}
+
+// A rival is any other attempt that the replica hadn't heard of, and that began before a reply
+// could have come back.
+test "with no faults and no rival, the replica that's told to lead becomes the leader" (
+  seed: u32,
+  replicas: FewReplicas,
+) {
+  plan = workload.parse(calm_workload(seed, replicas))
+  seen = watch(plan)
+  var simulation = Simulation(plan)
+  while simulation.agenda.pop(is_earlier) is some(next) {
+    known = simulation.nodes.replicas.map(node => node.promised)
+    simulation.handle(next)
+    :step(:lead(id)) = next.event else continue
+    (tried, due) = (simulation.nodes.replicas[id].promised, next.at + 2 * plan.most_delay)
+    has_rival = seen.first_frozen.any((other, at) => {
+      other != tried and known[id].is_before(other) and at <= due
+    })
+
+    if has_rival { continue }
+    expect tried.leader == id and (tried.number == 0 or seen.started[tried] <= due)
+  }
+
+  expect simulation.is_complete()
+}
+
 test "rivals stay in the order of their handovers, even if their times are out of order" {
   stalled = listed_switches(workload.parse("seed 605\nat 0 stall 40%\nat 0 ann add x 1"))
   expect stalled.map(switch => (switch.at, switch.ended_at)) == [(113, 120), (100, 158)]
@@ -536,19 +574,22 @@ type Twins {
 fn Twins.hear(edit self, envelope: Envelope, now: Int) {
   match envelope {
     :to_replica(id, message) => {
-      for reply in @replicas[id].receive(message, now) {
-        if reply is :to_replica(_, :freeze(epoch, cause)) { @causes[epoch] = cause }
-        if recipient(reply) == :replica(id) { continue }
-        @sent.push(reply)
-        @sent_by.increment(id)
-      }
-
+      @note_from_replica(id, @replicas[id].receive(message, now))
       _ = @inherited.get_or_insert(@replicas[id].served, @replicas[id].history.entries.size)
     }
     :to_client(id, message) => {
       @note_from_client(@clients[id].receive(message))
       _ = @clients[id].take_acknowledgement()
     }
+  }
+}
+
+fn Twins.note_from_replica(edit self, id: ReplicaId, envelopes: [Envelope]) {
+  for envelope in envelopes {
+    if envelope is :to_replica(_, :freeze(epoch, cause)) { @causes[epoch] = cause }
+    if recipient(envelope) == :replica(id) { continue }
+    @sent.push(envelope)
+    @sent_by.increment(id)
   }
 }
 
@@ -571,6 +612,10 @@ fn overhear(plan: Workload) -> Twins {
 
     if next.event is :step(:modes(modes)) {
       for edit twin in twins.replicas { twin.set_modes(modes) }
+    }
+
+    if next.event is :step(:lead(id)) and not simulation.links.is_down(id) {
+      twins.note_from_replica(id, twins.replicas[id].take_lead())
     }
 
     tickets = simulation.nodes.next_ticket
