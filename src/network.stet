@@ -1,6 +1,6 @@
 // The simulated network, which decides whether and when each message arrives.
 import random
-import ./epochs { ReplicaId }
+import ./epochs { ReplicaCount, ReplicaId, majority_of }
 import ./workload { Fault, Mishap, Node, Workload }
 
 // A stalled message is held up for as much as this many of the longest ordinary delays.
@@ -35,6 +35,17 @@ pub fn Network.is_down(self, id: ReplicaId) -> Bool { @crashed.has(id) }
 pub fn Network.connects(self, from: Node, to: Node) -> Bool {
   if to is :replica(id) and @is_down(id) { return false }
   @cut_off.has(from) == @cut_off.has(to)
+}
+
+// Nothing is lost between this node and a majority of the replicas.
+pub fn Network.reaches_majority(self, from: Node, replicas: ReplicaCount) -> Bool {
+  if @percents.get(:lose) is some(percent) and percent > 0 { return false }
+  var reached = 0
+  for id in 0..replicas {
+    if @connects(from, :replica(id)) { reached += 1 }
+  }
+
+  reached >= majority_of(replicas)
 }
 
 // Returns when each copy of a message arrives. A lost message has no copies.

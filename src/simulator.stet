@@ -33,6 +33,7 @@ pub type Simulation {
   callers: List<Caller>,
   timeout: Int,
   last_fault_at: Int = 0,
+  last_lead_at: Int = 0,
   now: Int = 0,
   agenda: Heap<Scheduled> = Heap(),
   scheduled: Int = 0,
@@ -66,6 +67,7 @@ fn Simulation.new(plan: Workload) -> Simulation {
   for (at, step) in plan.steps {
     simulation.schedule(at, :step(step))
     if step is :fault(_) { simulation.last_fault_at = max(simulation.last_fault_at, at) }
+    if step is :lead(_) { simulation.last_lead_at = max(simulation.last_lead_at, at) }
   }
 
   simulation
@@ -123,10 +125,17 @@ fn Simulation.set_timer(edit self, id: ClientId) {
 fn Simulation.time_out(edit self, request: RequestId) {
   id = request.client
   if @nodes.clients[id].pending?.id != request { return }
-  if @now > @last_fault_at { @callers[id].timeouts += 1 }
+  if @counts_timeouts(id) { @callers[id].timeouts += 1 }
   if @callers[id].timeouts == max_timeouts { return }
   @act(:client(id), (edit nodes) => nodes.time_out(id))
   @set_timer(id)
+}
+
+// A `lead` line isn't a fault, but each one can put off a client's complaint. A run of them mustn't
+// make a client give up if the service could answer it.
+fn Simulation.counts_timeouts(self, id: ClientId) -> Bool {
+  if @now <= @last_fault_at { return false }
+  @now > @last_lead_at or not @links.reaches_majority(:client(id), @nodes.replicas.size)
 }
 
 fn Simulation.arrive(edit self, from: Node, ticket: Ticket) {

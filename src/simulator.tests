@@ -156,8 +156,22 @@ test "a new list isn't a fault, and so doesn't keep a client from giving up" {
 }
 
 test "a lead line isn't a fault either" {
-  done = simulate_text("at 0 partition ann\nat 0 ann get x\nat 1000000000 lead r2")
+  fault = each("partition ann", "lose 100%")
+  done = simulate_text("at 0 {fault}\nat 0 ann get x\nat 1000000000 lead r2")
   expect done.costs.messages_in(:direct) == 798
+}
+
+test "nor does a later lead line change how long a client with only a minority keeps trying" {
+  text = "replicas 4\nat 0 {each("partition ann r1 r2", "crash r3\nat 0 crash r4")}\nat 0 ann get x"
+  expect simulate_text("{text}\nat 1000000000 lead r3").costs.messages_in(:majority)
+    == simulate_text(text).costs.messages_in(:majority)
+}
+
+// Only a complaint can end the direct mode here, and each move of the lead makes ann's out of date.
+test "a client in reach of a majority outlasts any run of lead lines" {
+  var text = "delay 60000 60000\nat 0 {each("crash r3", "partition r3")}\nat 0 ann get x\n"
+  for turn in 1..1500 { text += "at {turn * 600_000} lead r{1 + turn % 2}\n" }
+  expect simulate_text(text).modes() == [:majority]
 }
 
 // The epoch that each switch tried for, and when it started.
