@@ -206,7 +206,40 @@ pub fn Cluster.set_modes(edit self, modes: Modes) {
 
 // Telling a replica takes no message either, but the switch that it begins is an ordinary one.
 pub fn Cluster.tell_to_lead(edit self, id: ReplicaId) {
+  // The replica is now bound for an epoch that it leads, and no history has changed.
+  claim @replicas[id].promised.leader == id
+  claim every other, node in @replicas {
+    node.history.entries == (old @replicas)[other].history.entries
+  }
+
+  spec earlier = @world
   sent = @replicas[id].take_lead()
+  spec before = (old @replicas)[id]
+  spec after = @replicas[id]
+  @world = proof_only(agreement.recording(earlier, after))
+
+  // It's as safe as if the replica had been sent its own freeze.
+  spec freeze = after.own_freeze()
+  proof agreement.step_is_sound(earlier, before, freeze, after, @world)
+  proof origins.step_invents_nothing(@submitted, earlier, before, freeze, after, @world)
+  proof precedence.step_respects(@submitted, earlier, before, freeze, after, @world)
+  proof agreement.truths_last(earlier, @world)
+  prove every envelope in sent { agreement.is_true(@world, envelope) } by {
+    agreement.sends_the_truth(earlier, before, freeze, after, @world, envelope)
+  }
+
+  prove every _, envelope in @in_flight { agreement.is_true(@world, envelope) } by {
+    agreement.stays_true(earlier, @world, envelope)
+  }
+
+  prove every other, node in @replicas {
+    if other != id { agreement.describes(@world, node) }
+  } by {
+    agreement.bystander_is_described(earlier, after, @world, node)
+  }
+
+  prove every receipt in @acknowledged { @world.is_possible(receipt) }
+
   @post(sent)
 }
 

@@ -1,7 +1,7 @@
 // The rules that a replica follows, in each mode and between them.
 import ./backlog { Backlog, Work }
 import ./conduct
-import ./epochs { Epoch, ReplicaCount, ReplicaId }
+import ./epochs { Epoch, Mode, ReplicaCount, ReplicaId }
 import ./handover { FrozenReply }
 import ./history { ClientId, Entry, History, Request }
 import ./messages { Cause, Envelope, Roll, ToReplica, Trip, broadcast }
@@ -102,9 +102,40 @@ pub fn Replica.set_modes(edit self, modes: Modes) { @modes = modes }
 
 // Makes one attempt to lead the epoch after the latest that it knows of, started or not.
 pub fn Replica.take_lead(edit self) -> List<Envelope> {
+  // A leader that's serving that epoch does nothing.
+  spec latest = old @promised
+  spec is_leading = old @served == latest and latest.leader == old @id
+  claim if is_leading { result.is_empty() and identical(self, old self) }
+
+  // Any other replica freezes for the next epoch, as its leader, and asks every replica to.
+  claim is_leading or (@promised.number == latest.number + 1 and @promised.leader == @id)
+  claim is_leading or every id in 0..@replicas {
+    any sent in result { sent is :to_replica(to, :freeze(_, _)) and to == id }
+  }
+
+  claim every sent in result {
+    if sent is :to_replica(_, :freeze(next, cause)) {
+      next == @promised and cause == :told_to_lead(@id)
+    }
+  }
+
+  // That's in the same mode if it's listed, and otherwise in the next sturdier one that is.
+  claim @modes == old @modes
+  claim is_leading or (@modes.has(@promised.mode) and Int(@promised.mode) >= Int(latest.mode))
+  claim every mode: Mode {
+    if Int(latest.mode) <= Int(mode) < Int(@promised.mode) { not @modes.has(mode) }
+  }
+
+  // It does no more than it may on being sent that freeze.
+  claim conduct.may_become(old self, @own_freeze(), self)
+  claim conduct.may_keep(old self, @own_freeze(), self)
+  claim every sent in result { conduct.may_send(old self, @own_freeze(), self, sent) }
+
   if @served == @promised and @served.leader == @id { return [] }
   @lead_switch(@promised, :told_to_lead(@id))
 }
+
+pub spec fn Replica.own_freeze(self) -> ToReplica { :freeze(@promised, :told_to_lead(@id)) }
 
 pub fn Replica.has_frozen(self, epoch: Epoch) -> Bool { epoch.is_before(@promised) }
 
