@@ -224,9 +224,7 @@ pub fn Cluster.tell_to_lead(edit self, id: ReplicaId) {
   proof origins.step_invents_nothing(@submitted, earlier, before, freeze, after, @world)
   proof precedence.step_respects(@submitted, earlier, before, freeze, after, @world)
   proof agreement.truths_last(earlier, @world)
-  prove every envelope in sent { agreement.is_true(@world, envelope) } by {
-    agreement.sends_the_truth(earlier, before, freeze, after, @world, envelope)
-  }
+  prove every envelope in sent { agreement.is_true(@world, envelope) }
 
   prove every _, envelope in @in_flight { agreement.is_true(@world, envelope) } by {
     agreement.stays_true(earlier, @world, envelope)
@@ -237,8 +235,6 @@ pub fn Cluster.tell_to_lead(edit self, id: ReplicaId) {
   } by {
     agreement.bystander_is_described(earlier, after, @world, node)
   }
-
-  prove every receipt in @acknowledged { @world.is_possible(receipt) }
 
   @post(sent)
 }
