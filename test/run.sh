@@ -62,6 +62,12 @@ for replicas in 1 3 99; do
   expect_text err "line 3: too many requests: the most for $replicas replica"
 done
 
+# The lead moves in the largest cluster, halfway through a workload at the limit.
+printf 'replicas 99\nat 0 ann add balance 1 times 101010\nat 500000 lead r99\n' > moved
+expect_exit 0 "$PROGRAM" moved
+expect_text out 'direct -> direct, led by r99'
+expect_text out 'balance  101010'
+
 expect_exit 2 "$PROGRAM" missing
 expect_text err 'no such file or folder'
 
