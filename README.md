@@ -41,7 +41,7 @@ It exits with 0 if every request was acknowledged, 1 if some weren't, 2 for a ba
 
 A workload may have at most 10,000,000 requests divided by its number of replicas, rounded down and counting every repeat. That's 3,333,333 for three replicas. One with more is refused, at the line that takes it over.
 
-The whole run is kept in memory. At the limit that takes about 2 GB with 3 or 99 replicas, and 4 GB with one. `--requests`, a switch late in the run or millions of clients can each make it two or three times as much. Every switch copies whole histories, so a long run with heavy loss is slow.
+The whole run is kept in memory. At the limit that takes about 2 GB with 3 or 99 replicas, and 4 GB with one. `--requests`, a switch late in the run or millions of clients can each make it two or three times as much. Every switch copies whole histories, so a long run with heavy loss is slow. Attempts that are under way at once each have their own copies, so several `lead` lines at the same time can take more still.
 
 ## Workloads
 
@@ -60,6 +60,7 @@ Settings come first. Times are in milliseconds, up to 1,000,000,000, and `#` sta
 | `at 50 partition r1 ann`, `at 90 heal` | These nodes can reach only each other in between. |
 | `at 0 lose 5%`, `at 0 duplicate 5%`, `at 0 stall 5%` | From then on, this share of messages is lost, doubled, or delivered late and out of order. |
 | `at 500 modes majority` | From then on, only these modes may be used. |
+| `at 250 lead r2` | r2 begins a switch, with itself as the leader. |
 
 Lines for the same millisecond happen in the file's order. A line with `times` acts exactly as that many lines would, written in its place, each with its own time.
 
@@ -76,7 +77,7 @@ An `at` line replaces the list at once, without messages, at every replica, even
 
 ### Planning maintenance
 
-List only the majority a while before the replica goes down, and list the others again when it's back. An idle service starts no switch, so make sure that a request comes in between. workloads/maintenance.txt does this:
+List only the majority a while before the replica goes down, and list the others again when it's back. A new list starts no switch on an idle service, so make sure that a request comes in between. workloads/maintenance.txt does this:
 
     at 200 modes majority
     at 200 ops get stock
@@ -86,6 +87,33 @@ List only the majority a while before the replica goes down, and list the others
     at 600 modes direct chain majority
 
 There the longest wait is 28 ms. Without the `modes` lines it's 79 ms, since a client has to time out before the service switches. `--compare` shows both.
+
+### Taking the leader down
+
+Move the lead first, with a `lead` line. workloads/leader_maintenance.txt does this for r1:
+
+    at 200 modes majority
+    at 200 ops get stock
+    at 250 lead r2
+
+    at 300 crash r1
+    at 600 restart r1
+    at 600 modes direct chain majority
+
+Its report has:
+
+    Switch 2 at 250 ms: majority -> majority, led by r2
+      cause    operator: r2 was told to lead
+      history  12 entries handed over
+      cost     7 ms, 8 messages, 47 entries shipped, 1 request retried
+
+The longest wait is 28 ms, against 110 ms without the `lead` line. A client learns of the new leader by a redirect, so one that sends nothing until the old leader is down may still wait for a timeout.
+
+- The replica takes the latest epoch that it knows of, started or not, and tries for the next, in the same mode. If that mode is no longer listed, it tries for the next sturdier one that is.
+- Telling it takes no message and no request, so it tries even if it's cut off or the service is idle.
+- Nothing happens, then or later, if it's down, or is already serving that epoch as its leader.
+- A line makes one attempt at most, which can fail or lose to a rival like any other. A second line can make another, and later switches may move the lead again.
+- The line isn't a fault, and every run of `--compare` keeps it. No client may be called `lead`.
 
 ### Comparing them
 
@@ -109,7 +137,7 @@ A comparison exits with 0 if every run acknowledged every request, and otherwise
 
 ## What's proved
 
-These hold for the nodes that the simulator runs, with 1 to 99 replicas and any number of clients, however messages are lost, duplicated or reordered, whenever timeouts fire and however the list of modes changes.
+These hold for the nodes that the simulator runs, with 1 to 99 replicas and any number of clients, however messages are lost, duplicated or reordered, whenever timeouts fire, however the list of modes changes and whenever a replica is told to lead.
 
 - An acknowledged request has the same position and answer at every replica that has started a later epoch. No position is acknowledged for two requests, and no request in two positions (`Cluster`).
 - A replica that's told to freeze an epoch does so for good. It never adds to that epoch's history or signs for a request in it again (`Replica.receive`, `Cluster`). What it signed earlier may still reach a client afterward.
@@ -120,6 +148,7 @@ These hold for the nodes that the simulator runs, with 1 to 99 replicas and any 
 - A replica that applies the leader's entry always gets the leader's position and answer (`History.replay`).
 - Every node starts in the quickest mode of the list that it's given, led by r1 (`Cluster.new`). The replicas always have the same list, which only the operator changes, and no attempt to switch to a mode begins while it isn't on that list (`Cluster`).
 - When the leader of an unlisted mode adds a client's request to its history, it freezes that mode, to lead a switch to a sturdier one that's listed (`Replica.receive`).
+- A replica that's told to lead does nothing if it's serving the latest epoch that it knows of as its leader. Otherwise it freezes for the next epoch, with itself as leader, and asks every replica to. That's in the same mode if it's listed, and else in the next sturdier one that is (`Replica.take_lead`). That the switch then finishes is only tested.
 
 Of the attempts that were recorded, each one that started its mode becomes a switch, and a switch's leader, cause, time and end all come from one attempt. Its counts of messages, entries and retries are those recorded for that attempt and for the failed ones just before it in the order of epochs, whenever they were made, and the time that it keeps for its last attempt is the latest at which one of those began (`Ledger.switches`).
 
@@ -129,7 +158,7 @@ The proofs stop at the cluster, the ledger and that limit. They don't cover how 
 
 ## What's only tested
 
-These are tried on generated workloads with faults, and most of them under changing lists of modes too:
+These are tried on generated workloads with faults, and most of them under changing lists of modes and with `lead` lines too:
 
 - That requests are acknowledged at all, once the network settles with a majority in reach.
 - That each try at a request costs only a few messages for each replica, however many are doubled.
@@ -141,9 +170,10 @@ These are tried on generated workloads with faults, and most of them under chang
 - That a cost says `the last at` just when one of its attempts began after the switch was over.
 - That no switch is dated before the request named in its cause was sent, and that no finished switch is listed after one that began only when it was already over.
 - That the list that the replicas go by is the one in the workload's setting, or in its latest `modes` line.
+- That, with no faults and no rival, the replica that's told to lead is the leader within a round trip.
 - That each row of a comparison agrees with the ordinary report for that run. `busiest` is compared with what the twins send.
 
-What counts as quiet is compared with a slow model. Otherwise, which mode is chosen and when, the workload format, the simulated network and the exit codes are tested mostly by examples. Memory was only measured by hand.
+What counts as quiet is compared with a slow model. Otherwise, which mode is chosen and when, that a replica that's down ignores a `lead` line, when a client gives up, the workload format, the simulated network and the exit codes are tested mostly by examples. Memory was only measured by hand.
 
 ## The code in src/
 

@@ -4,6 +4,7 @@ import server/scenarios { CommandResult, run_command }
 const day: Str = embed "../workloads/day.txt"
 const storm: Str = embed "../workloads/storm.txt"
 const maintenance: Str = embed "../workloads/maintenance.txt"
+const leader_maintenance: Str = embed "../workloads/leader_maintenance.txt"
 
 fn with_tool(scene: fn()) {
   scenarios.run(main, autostart: false, files: [("day", day), ("storm", storm)], scene)
@@ -944,6 +945,17 @@ test "the sample maintenance brings no failure" with scenarios {
     lines = run_command("--seed {each(1..6)}", input: maintenance).stdout.lines()
     expect lines.filter(line => line.starts_with("  cause")) == [
       "  cause    operator: direct is no longer allowed",
+      "  cause    recovery: every replica answers, and it's quiet",
+    ]
+  })
+}
+
+test "the sample maintenance of the leader brings no failure" with scenarios {
+  with_tool(() => {
+    lines = run_command("--seed {each(1..6)}", input: leader_maintenance).stdout.lines()
+    expect lines.filter(line => line.starts_with("  cause")) == [
+      "  cause    operator: direct is no longer allowed",
+      "  cause    operator: r2 was told to lead",
       "  cause    recovery: every replica answers, and it's quiet",
     ]
   })
