@@ -137,24 +137,37 @@ A comparison exits with 0 if every run acknowledged every request, and otherwise
 
 ## What's proved
 
-These hold for the nodes that the simulator runs, with 1 to 99 replicas and any number of clients, however messages are lost, duplicated or reordered, whenever timeouts fire, however the list of modes changes and whenever a replica is told to lead.
+The proofs are about the nodes that the simulator runs, with 1 to 99 replicas and any number of clients. They hold however messages are lost, doubled or reordered, whenever timeouts fire, however the list of modes changes and whenever a replica is told to lead. They assume that a replica never lies, and keeps its state through a crash. The names in brackets say where the claims are.
 
-- An acknowledged request has the same position and answer at every replica that has started a later epoch. No position is acknowledged for two requests, and no request in two positions (`Cluster`).
-- A replica that's told to freeze an epoch does so for good. It never adds to that epoch's history or signs for a request in it again (`Replica.receive`, `Cluster`). What it signed earlier may still reach a client afterward.
-- No history has a request twice. Its records and answers are those of a single copy that applies its requests once each, in order. That includes the arithmetic of get, put and add, and overflows (`History`).
-- Every acknowledgement is of a request that a client made, with the operation that it gave. No request is acknowledged twice, a client moves on from a request only once that very request is acknowledged, and no history has a request that nobody made (`Cluster`).
-- A request is ordered after all those that were acknowledged, to any client, before it was made (`Cluster`).
-- At every moment, the longest history of the latest epoch has every acknowledged request in its position. Each acknowledged answer is the one that a single copy would give after the requests before it in that history (`Cluster.history`). Those may include requests that weren't acknowledged, which a later switch may still reorder or replace, though never so as to change an acknowledged answer.
-- A replica that applies the leader's entry always gets the leader's position and answer (`History.replay`).
-- Every node starts in the quickest mode of the list that it's given, led by r1 (`Cluster.new`). The replicas always have the same list, which only the operator changes, and no attempt to switch to a mode begins while it isn't on that list (`Cluster`).
-- When the leader of an unlisted mode adds a client's request to its history, it freezes that mode, to lead a switch to a sturdier one that's listed (`Replica.receive`).
-- A replica that's told to lead does nothing if it's serving the latest epoch that it knows of as its leader. Otherwise it freezes for the next epoch, with itself as leader, and asks every replica to. That's in the same mode if it's listed, and else in the next sturdier one that is (`Replica.take_lead`). That the switch then finishes is only tested.
+Requests and answers:
 
-Of the attempts that were recorded, each one that started its mode becomes a switch, and a switch's leader, cause, time and end all come from one attempt. Its counts of messages, entries and retries are those recorded for that attempt and for the failed ones just before it in the order of epochs, whenever they were made, and the time that it keeps for its last attempt is the latest at which one of those began (`Ledger.switches`).
+- An acknowledged request has the same position and answer at every replica that has started a later epoch. No position is acknowledged for two requests (`Cluster`).
+- No request is acknowledged twice, or is in a history twice (`Cluster`, `History`).
+- A history's records and answers are those of a single copy that applies its requests once each, in order. That includes overflows (`History`).
+- Only a request that a client made, with the operation that it gave, is acknowledged or put in a history. A client moves on to its next request only once this one is acknowledged (`Cluster`).
+- A request is ordered after all those that were acknowledged, to any client, before it was first sent (`Cluster`).
+- At every moment, the longest history of the latest epoch has every acknowledged request, with its position and answer (`Cluster.history`). It may also have requests that weren't acknowledged. A later switch may reorder or drop those, but never so as to change an acknowledged answer.
+- A replica that applies the leader's entry gets the leader's position and answer (`History.replay`).
 
-No workload is run if the requests that were read from it, with their repeats, are over the limit. That goes for each run of a comparison too (`parse`, `simulator.run`).
+Switches:
 
-The proofs stop at the cluster, the ledger and that limit. They don't cover how the simulator drives the cluster and fills the ledger, or the report that reads them. Nothing proves that any request is acknowledged, or that the program never panics: an index or a count that went out of range would stop it.
+- A replica that's asked to freeze an epoch does so for good. It never adds to that epoch's history or signs for a request in it again (`Replica.receive`, `Cluster`). What it signed earlier may still reach a client afterward.
+- Every node starts in the quickest listed mode, led by r1 (`Cluster.new`).
+- The replicas all have the same list of modes, and only the operator changes it. No attempt to switch to a mode begins while that mode isn't listed (`Cluster`).
+- When the leader of an unlisted mode adds a client's request to its history, it freezes that mode and picks a sturdier one that's listed (`Replica.receive`). That it then asks the others to freeze is only tested.
+- A replica that's told to lead freezes the latest epoch that it knows of, and asks every replica to, so that it can lead the next. It picks the same mode if that's listed, and else the next sturdier one that is. If it's already serving that epoch as its leader, it does nothing (`Replica.take_lead`). A replica that was down or cut off may not know of the latest switch, so it may do nothing, or lose to that switch.
+
+Costs and the limit:
+
+- Each recorded attempt that started its mode becomes a switch. A switch's leader, cause, time and end all come from one attempt (`Ledger.switches`).
+- A switch's messages, entries and retries are those recorded for that attempt, and for the failed ones just before it in the order of epochs. The time of its last attempt is the latest at which one of them began (`Ledger.switches`). The order of the switches, the mode that each one left and the time of its first attempt are only tested.
+- No workload is run, alone or in a comparison, if the requests that were read from it are over the limit, counting repeats (`parse`, `simulator.run`). That limits the number of requests, and not memory or time.
+
+The proofs don't cover:
+
+- That any request is acknowledged, or that any switch finishes.
+- Reading the workload, running the network and the clock, recording the attempts, or printing the report.
+- That the program never panics. An index or a count that went out of range would stop it.
 
 ## What's only tested
 
