@@ -70,3 +70,44 @@ These may be deliberate, and could still hurt a user.
 - **The limit doesn't count the length of keys.** At the limit, a key of 200 bytes took 4.9 GB, against 2.2 GB for a key of one.
 - **Every unfinished switch is put down to `lack of a majority`.** `at 0 lead r2` with `at 1 crash r2` says so, though both other replicas replied. It was the leader that was missing.
 - **`#` starts a comment even inside a word.** `at 5 ann get item#2 times 3` reads `item`, once, without complaint.
+
+## 2027-01-09, a second review, of 5bb2533
+
+The code is the same as in the review above, so its four bugs are still open.
+
+### What was tried
+- 100,000 random workloads, with 1 to 99 replicas, up to 40 clients and delays up to 60,000 ms. About 40% had faults that needn't ever end. A separate model checked the printed operations and order, the answers up to the first unacknowledged position, and the records of complete runs. It also checked that a run with no faults has no `failure` and no unfinished switch, that a lone client never meets contention, and that crashing a minority leaves no request unacknowledged. None failed.
+- 1,600 random crowds of up to 50,000 clients, arriving after a long history, with crashes, partitions, loss and stalls but no doubling. All were acknowledged in full, each within 1 GB.
+- The limit with 1 and 99 replicas and under `--compare`, 500,000 different keys, crowds of 200,000 under stalls, and outages during which clients keep arriving.
+- Lone CRs and invisible characters, the report piped back in, a pipe or a folder as the workload, and closed input and output.
+
+No acknowledged request was lost, moved, applied twice or given a wrong answer.
+
+### Bugs, worst first
+
+**5. An outage takes minutes to simulate if clients keep arriving during it.** Here the majority is down for an hour, and one new client comes each second.
+
+    { echo 'at 0 ann add x 1 times 1000000'
+      echo 'at 10000000 crash r2'; echo 'at 10000000 crash r3'; echo 'at 13600000 restart r2'
+      for s in $(seq 10000 13599); do echo "at ${s}000 c$s get x"; done; } | tmp/main
+
+Right: it finishes in seconds. It's 30% of the limit, and takes 1.7 s without the three fault lines. README.md and NOTES.md warn of slowness where switches keep coming and shipping histories. But this run has one switch, which ships the history three times, and the outage adds only about 1.7 million messages to 6 million.
+
+Seen: the right report, after 371 s. The switch is `over 12645 attempts`. A one-minute outage of the same kind takes 8 s. With a tenth of the history, a ten-minute one takes 3 s.
+
+**6. A crowd on a large cluster takes four times the memory that README.md gives, with no faults at all.** It may be README.md that should change.
+
+    { echo 'replicas 99'; seq -f 'at 0 c%g add x 1' 101010; } | tmp/main
+
+Right: about 2 GB, which is README.md's figure for the limit with 99 replicas. It allows two or three times that for `--requests`, a late switch or millions of clients, and this has none of those.
+
+Seen: 8.6 GB and 54 s, with one switch at the very start. With `delay 3 3` there's no switch, and it takes 6.4 GB. The same requests from one client take 1.7 GB and 6 s.
+
+### For the owner to decide
+These may be deliberate, and could still hurt a user.
+
+- **After a long outage, the service can stay stuck long after every replica is back.** With `at 0 crash r2`, `at 0 crash r3`, `at 0 ann get x`, and both restarted at 3600000, ann is answered at 4,852,813 ms. That's 21 minutes on a healthy network. It follows from the timeouts in NOTES.md, and the report gives no sign of it but her wait.
+- **Light loss can make a client give up when the majority is bare.** NOTES.md speaks only of "heavy loss, such as 60%". With `replicas 99`, r51 to r99 crashed, `lose 5%` and one `put`, no switch finished and she gave up in 15 of seeds 1 to 20. With 10 of 21 down and `lose 15%`, she gave up in 6.
+- **`--compare` doesn't show what it costs a replica to catch up.** Take `at 0 crash r3`, `at 0 ann add x 1 times 100000`, `at 2000000 restart r3` and `at 2000001 ann get x`. The `majority` row has 0 entries against 500,008 in the others, though r3 is sent the whole history there too. That's how the ticket defined `entries`, but it favours staying put.
+- **A lone CR doesn't end a comment.** `tr '\n' '\r' < workloads/day.txt | tmp/main` reports `0 of 0 requests acknowledged`, and exits with 0.
+- **A no-break or zero-width space is part of a key.** After `at 0 ann put x 1`, a `get x` with one pasted after it answers `missing`, and `--requests` shows what looks like `get x`.
