@@ -55,6 +55,16 @@ test "doubled messages don't double again at each link of the chain" {
   expect done.costs.messages_in(:chain) == 2 * (1 + 2 * 12)
 }
 
+test "doubling a tenth of the messages doesn't multiply what a crowd's switch ships" {
+  var text = "at 0 crash r3\nat 900 restart r3\n"
+  for client in 0..200 { text += "at 0 c{client} add x 1 times 100\n" }
+  shipped = ["0%", "10%"].map(share => {
+    simulate_text("at 0 duplicate {share}\n{text}").costs.switches()[1].cost.entries
+  })
+
+  expect shipped[1] <= 3 * shipped[0]
+}
+
 test "the crash of any one replica brings the majority mode" {
   done = simulate_text("{crowd}\nat 150 crash r{each(1, 2, 3)}")
   expect done.modes().last_items(2) == [:chain, :majority] and done.timings.size == 60
