@@ -6,7 +6,7 @@ import ./ledger { Cost, Switch }
 import ./messages { Cause }
 import ./replica { Replica }
 import ./report
-import ./samples { first_epoch, with_lead_lines, with_mode_lines }
+import ./samples { first_epoch, mode_lists, with_lead_lines, with_mode_lines }
 
 fn simulate_text(text: Str) -> Simulation { run(workload.parse(text)) }
 
@@ -398,6 +398,93 @@ test "whatever the network does, each try at a request costs a few messages for 
   }
 
   expect simulation.is_complete()
+}
+
+type Percent = Int where 1 <= it <= 100
+
+// A replica falls behind while a crowd is at work, and then has to be sent what it missed.
+fn lagging_workload(seed: u32) -> Text {
+  var rng = random.new(seed)
+  replicas = rng.between(3, 5)
+  replica = "r{rng.between(1, replicas)}"
+  (fault, repair) = match rng.below(2) {
+    0 => ("crash {replica}", "restart {replica}")
+    else => ("partition {replica}", "heal")
+  }
+
+  var text = "seed {seed}\nreplicas {replicas}\nmodes {mode_lists[rng.below(4)]}\n"
+  (down_at, back_at) = (rng.below(2) * 200, rng.between(300, 350))
+  text += "at {down_at} {fault}\nat {back_at} {repair}\n"
+  if rng.below(2) == 0 {
+    text += "at {back_at - 3} lead r{rng.between(1, replicas)}\n"
+  }
+
+  text += "at 0 ann add x 1 times 40\n"
+  for client in 0..rng.between(100, 200) { text += "at 280 c{client} add x 1 times 8\n" }
+  text
+}
+
+// What a run's time and memory go on: the messages that arrive, second copies included, and those
+// among them that carry a history or part of one.
+type Load { messages: Int, histories: Int, attempts: Int }
+
+fn load_of(plan: Workload) -> Load {
+  var simulation = Simulation(plan), messages = 0, histories = 0
+  while simulation.agenda.pop(is_earlier) is some(next) {
+    if next.event is :arrival(_, ticket) {
+      messages += 1
+      envelope = simulation.nodes.in_flight[ticket]
+      if envelope is :to_replica(_, :frozen(_) | :start(_, _) | :catch_up(_, _, _)) {
+        histories += 1
+      }
+    }
+
+    simulation.handle(next)
+  }
+
+  expect simulation.is_complete()
+  Load { messages, histories, attempts: simulation.costs.switches().sum(each => each.attempts) }
+}
+
+// An attempt has a reply and a start for each replica, and either may be doubled. Catching up is
+// allowed as much as one more. The two runs draw different delays, so their attempts may differ.
+test "however many messages are doubled, a crowd's run has only a few histories for each attempt" (
+  seed: u32,
+  share: Percent,
+) {
+  text = lagging_workload(seed)
+  plan = workload.parse("{text}at 0 duplicate {share}%")
+  doubled = load_of(plan)
+  expect doubled.histories <= 4 * plan.replicas * (doubled.attempts + 1)
+  expect doubled.messages <= 4 * load_of(workload.parse(text)).messages
+}
+
+// Gives each replica, in a later millisecond, a second copy of all that reached it in one.
+test "a second copy never makes a replica ask for entries, or go through its backlog again" (
+  seed: u32,
+  replicas: FewReplicas,
+) {
+  var simulation = Simulation(workload.parse(stormy_workload(seed, replicas) + "at 0 stall 20%"))
+  var heard = List<Envelope>()
+  while simulation.agenda.pop(is_earlier) is some(next) {
+    if next.at > simulation.now {
+      for envelope in replace(edit heard, []) {
+        :to_replica(id, message) = envelope else continue
+        var twin = copy simulation.nodes.replicas[id]
+        for sent in twin.receive(message, next.at) {
+          expect sent is not :to_replica(_, :behind(_, _, _) | :request(_, _))
+          expect sent is not :to_replica(_, :forward(_, _)) or recipient(sent) != :replica(id)
+        }
+      }
+    }
+
+    if next.event is :arrival(from, ticket) {
+      envelope = simulation.nodes.in_flight[ticket]
+      if simulation.links.connects(from, recipient(envelope)) { heard.push(envelope) }
+    }
+
+    simulation.handle(next)
+  }
 }
 
 // Clients are cut off with a few replicas each, so rival attempts abound. A fault may be for good.
