@@ -20,6 +20,7 @@
 13. Each row of a comparison agrees with the ordinary report for that run.
 14. With no faults and no rival switch, the replica that's told to lead becomes the leader.
 15. Moving the lead never loses or moves an acknowledged request, or applies a request twice.
+16. Doubling messages never multiplies a switch's cost by the size of the crowd.
 
 They all hold under every list of modes, however it changes midstream, and however the lead is moved.
 
@@ -30,7 +31,8 @@ They all hold under every list of modes, however it changes midstream, and howev
 - There are no checkpoints, so a switch's cost grows with the run. Where switches keep coming, as with 30% loss, twice the requests take at least four times as long to simulate.
 - A client's timeout is (replicas + 3) × the longest delay + 1 ms. Once a request is old, it's an eighth of the request's age, up to an hour.
 - A client complains at its second timeout in an epoch, or its third in the majority mode. It asks the replica after the leader to lead the switch, and the next one at each further timeout.
-- A replica in the chain passes on each retry of a request, but not a second copy of a message that the network doubled.
+- A replica in the chain, or a majority leader, passes on each retry of a request, but not a second copy of a message that the network doubled.
+- A second copy never makes a replica ask for what it has missed, and a leader answers only one copy of such a request.
 - Two clients' requests overlap if they reach the leader less than one timeout apart.
 - If direct is listed, the chain gives way to it after a run of requests that don't overlap. That's 8, or a sixteenth of the history that the epoch inherited if that's more.
 - A majority leader calls the roll after each such number of requests, unless only the majority is listed. It goes on counting requests meanwhile. If every replica answers the same call, even after the next has gone out, it moves to the direct mode if that's listed and that many in a row didn't overlap, else to the chain if that's listed, and else stays.

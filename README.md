@@ -175,6 +175,7 @@ These are tried on generated workloads with faults, and most of them under chang
 
 - That requests are acknowledged at all, once the network settles with a majority in reach.
 - That each try at a request costs only a few messages for each replica, however many are doubled.
+- That a crowd's run sends only a few histories for each replica and attempt, however many messages are doubled.
 - That, with every mode listed, the majority mode ends soon after every replica is back, even under a crowd, and doesn't give way to a quicker mode while one stays down.
 - That the workload's requests are the ones that the clients make, and that the printed requests, answers, times, waits and final records are right. The answers and records are compared with a plain map's.
 - That a workload within the limit isn't refused for its size, and that one over it is refused at the right line.
@@ -190,6 +191,6 @@ What counts as quiet is compared with a slow model. Otherwise, which mode is cho
 
 ## The code in src/
 
-- The nodes' rules are in replica and client, with messages, epochs, modes, receipts, handover, history, backlog and monitor. cluster joins the nodes.
+- The nodes' rules are in replica and client, with messages, epochs, modes, trips, receipts, handover, history, backlog and monitor. cluster joins the nodes.
 - The proof is in single_copy (what the right answers are), conduct (what a replica may do), worlds (why a handover is safe), agreement (why each step keeps that so), origins (where requests come from) and precedence (why they stay in order).
 - The command is in main, with workload, simulator, network, ledger, report and comparison.

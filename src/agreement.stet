@@ -34,10 +34,10 @@ pub spec fn is_true_message(world: World, message: ToReplica) -> Bool {
       world.is_safe(epoch, start.entries)
         and start.entries.is_prefix_of(world.history(epoch.leader, epoch))
     }
-    :behind(_, epoch, some(size)) => {
+    :behind(_, epoch, some(size), _) => {
       epoch.mode is not :direct and size <= world.history(epoch.leader, epoch).size
     }
-    :catch_up(epoch, from, entries) => {
+    :catch_up(epoch, from, entries, _) => {
       ordered = world.history(epoch.leader, epoch)
       epoch.mode is not :direct and from <= ordered.size and entries.is_prefix_of(ordered[from..])
     }

@@ -1,13 +1,15 @@
 // Work that reached a replica before the history that it builds on.
 import ./epochs { Epoch, ReplicaId }
 import ./history { ClientId, Request }
-import ./messages { Envelope, Trip }
+import ./messages { Envelope }
 import ./receipts { Receipt }
+import ./trips { Trip, TripSet }
 
-pub type Work = request(Epoch, Request) | forward(Receipt, Trip)
+pub type Work = request(Epoch, Request, Trip) | forward(Receipt, Trip)
 
 pub type Backlog {
   pub readonly held: List<Work> = [],
+  trips: TripSet = TripSet(),    // There's one for each piece of work that's held.
   round: Set<ClientId> = Set(),  // A round ends when one of these clients has more work.
 }
 
@@ -17,22 +19,25 @@ pub type Turn = first_round | new_round | same_round
 
 pub fn Work.epoch(self) -> Epoch {
   match self {
-    :request(epoch, _) => epoch
+    :request(epoch, _, _) => epoch
     :forward(receipt, _) => receipt.epoch
   }
 }
 
-fn Work.client(self) -> ClientId {
+fn Work.origin(self) -> (ClientId, Trip) {
   match self {
-    :request(_, request) => request.id.client
-    :forward(receipt, _) => receipt.client()
+    :request(_, request, trip) => (request.id.client, trip)
+    :forward(receipt, trip) => (receipt.client(), trip)
   }
 }
 
 pub fn Backlog.new() -> Backlog { Backlog {} }
 
 pub fn Backlog.hold(edit self, take work: Work) -> Turn {
-  client = work.client()
+  // A second copy of some work isn't more work. In a crowd, each would end a round.
+  (client, trip) = work.origin()
+  if not @trips.add(client, trip) { return :same_round }
+
   @held.push(work)
   if @round.has(client) {
     @round = Set.of([client])
@@ -47,8 +52,8 @@ pub fn Backlog.hold(edit self, take work: Work) -> Turn {
 pub fn Backlog.release(edit self, replica: ReplicaId) -> List<Envelope> {
   claim @held.is_empty()
   claim every sent in result {
-    (sent is :to_replica(_, :request(epoch, request))
-        and (old @held).has(Work.request(epoch, request)))
+    (sent is :to_replica(_, :request(epoch, request, trip))
+        and (old @held).has(Work.request(epoch, request, trip)))
       or (sent is :to_replica(to, :forward(receipt, trip))
         and to == replica
         and (old @held).has(Work.forward(receipt, trip)))
@@ -57,7 +62,8 @@ pub fn Backlog.release(edit self, replica: ReplicaId) -> List<Envelope> {
   var envelopes = List<Envelope>()
   for work in @held {
     match work {
-      :request(epoch, request) => envelopes.push(:to_replica(replica, :request(epoch, request)))
+      :request(epoch, request, trip) =>
+        envelopes.push(:to_replica(replica, :request(epoch, request, trip)))
       :forward(receipt, trip) => envelopes.push(:to_replica(replica, :forward(receipt, trip)))
     }
   }

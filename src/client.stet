@@ -3,6 +3,7 @@ import ./epochs { Epoch, Mode, ReplicaCount }
 import ./history { ClientId, Operation, Request, RequestId }
 import ./messages { Envelope, ToClient, broadcast }
 import ./receipts { Receipt }
+import ./trips { Trip }
 
 pub type Client {
   pub readonly id: ClientId,
@@ -11,6 +12,7 @@ pub type Client {
   pub readonly sequence: Size = 0,
   pub readonly pending: Request? = none,
   pub readonly progress: Progress = Progress {},
+  trip: Trip = 0,  // This is the number of its latest sending.
 }
   claim if @pending is some(request) {
     request.id == RequestId { client: @id, sequence: @sequence }
@@ -67,7 +69,8 @@ pub fn Client.take_acknowledgement(edit self) -> Receipt? {
 pub fn Client.time_out(edit self) -> List<Envelope> {
   request = @pending else return []
   @progress.timeouts += 1
-  var sent = broadcast(@replicas, :request(@epoch, request))
+  @trip += 1
+  var sent = broadcast(@replicas, :request(@epoch, request, @trip))
   overdue = @progress.timeouts - patience(@epoch.mode)
   if overdue >= 0 {
     successor = (@epoch.leader + 1 + overdue) % @replicas
@@ -80,9 +83,10 @@ pub fn Client.time_out(edit self) -> List<Envelope> {
 fn Client.send_afresh(edit self) -> List<Envelope> {
   @progress = Progress {}
   request = @pending else return []
+  @trip += 1
   match @epoch.mode {
-    :direct => broadcast(@replicas, :request(@epoch, request))
-    :chain | :majority => [:to_replica(@epoch.leader, :request(@epoch, request))]
+    :direct => broadcast(@replicas, :request(@epoch, request, @trip))
+    :chain | :majority => [:to_replica(@epoch.leader, :request(@epoch, request, @trip))]
   }
 }
 

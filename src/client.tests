@@ -9,7 +9,7 @@ fn waiting_client(epoch: Epoch) -> Client {
 
 test "a direct request goes to every replica, and needs all of their receipts" {
   var client = Client(0, 3, first_epoch)
-  expect client.submit(add_one()) == broadcast(3, :request(first_epoch, request_from(0)))
+  expect client.submit(add_one()) == broadcast(3, :request(first_epoch, request_from(0), 1))
   for replica in 0..3 {
     expect client.take_acknowledgement() is none
     expect client.receive(:receipt(receipt_for(0, first_epoch, 0, [replica]))) == []
@@ -32,7 +32,7 @@ test "a redirect resends the same request, and voids the receipts so far" {
   var client = waiting_client(first_epoch)
   _ = client.receive(:receipt(receipt_for(0, first_epoch, 0, [1])))
   expect client.receive(:redirect(majority_epoch))
-    == [:to_replica(0, :request(majority_epoch, request_from(0)))]
+    == [:to_replica(0, :request(majority_epoch, request_from(0), 2))]
   expect client.receive(:redirect(chain_epoch)) == []
   _ = client.receive(:receipt(receipt_for(0, first_epoch, 0, [2])))
   _ = client.receive(:receipt(receipt_for(0, majority_epoch, 0, [0])))
@@ -41,7 +41,7 @@ test "a redirect resends the same request, and voids the receipts so far" {
 
 test "after one retry, each timeout complains to the next replica" {
   var client = waiting_client(chain_epoch)
-  expect client.time_out() == broadcast(3, :request(chain_epoch, request_from(0)))
+  expect client.time_out() == broadcast(3, :request(chain_epoch, request_from(0), 2))
   for replica in [1, 2, 0, 1] {
     expect client.time_out().last()
       == :to_replica(replica, :complaint(0, chain_epoch, :timeout(request_from(0).id)))

@@ -254,7 +254,7 @@ pub fn Cluster.duplicate(edit self, ticket: Ticket) { @post([@in_flight[ticket]]
 fn Cluster.deliver_to_replica(edit self, id: ReplicaId, take message: ToReplica, now: Int) {
   require id < @replicas.size
   proved require agreement.is_true_message(@world, message)
-  proved require if message is :request(_, request) { @submitted.has(request) }
+  proved require if message is :request(_, request, _) { @submitted.has(request) }
 
   spec earlier = @world
 

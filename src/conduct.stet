@@ -18,8 +18,9 @@ pub spec fn can_receive(replica: Replica, message: ToReplica) -> Bool {
         or receipt.position != has.size
         or can_follow(has, receipt.entry)
     }
-    :catch_up(epoch, from, entries) => epoch != replica.served or can_catch_up(has, from, entries)
-    :behind(_, epoch, some(size)) => not leads(replica, epoch) or size <= has.size
+    :catch_up(epoch, from, entries, _) =>
+      epoch != replica.served or can_catch_up(has, from, entries)
+    :behind(_, epoch, some(size), _) => not leads(replica, epoch) or size <= has.size
     else => true
   }
 }
@@ -47,7 +48,7 @@ spec fn may_write(before: Replica, message: ToReplica, after: Replica) -> Bool {
   extends = after.served == before.served and had.is_prefix_of(has)
   starts = before.served.is_before(after.served)
   match message {
-    :request(_, request) => {
+    :request(_, request, _) => {
       extends
         and (after.served.mode is :direct or after.served.leader == after.id)
         and every at in had.size..has.size { has[at].request == request }
@@ -58,7 +59,7 @@ spec fn may_write(before: Replica, message: ToReplica, after: Replica) -> Bool {
         and receipt.position == had.size
         and has == had + [receipt.entry]
     }
-    :catch_up(epoch, from, entries) => {
+    :catch_up(epoch, from, entries, _) => {
       extends and epoch == after.served and every at in had.size..has.size {
         0 <= at - from < entries.size and entries[at - from] == has[at]
       }
@@ -82,7 +83,7 @@ pub spec fn may_keep(before: Replica, message: ToReplica, after: Replica) -> Boo
     or (message is :frozen(reply) and identical(after.replies, before.replies + [reply]))
   keeps_replies and every work in after.backlog.held {
     before.backlog.held.has(work) or match work {
-      :request(_, request) => message is :request(_, given) and given == request
+      :request(_, request, _) => message is :request(_, given, _) and given == request
       :forward(receipt, _) => message is :forward(given, _) and given == receipt
     }
   }
@@ -93,8 +94,8 @@ pub spec fn may_send(before: Replica, message: ToReplica, after: Replica, sent: 
   has = after.history.entries
   match sent {
     :to_client(_, :receipt(receipt)) => may_sign(before, message, after, receipt)
-    :to_replica(_, :request(epoch, request)) =>
-      before.backlog.held.has(Work.request(epoch, request))
+    :to_replica(_, :request(epoch, request, trip)) =>
+      before.backlog.held.has(Work.request(epoch, request, trip))
     :to_replica(to, :forward(receipt, trip)) => {
       (may_sign(before, message, after, receipt)
           and receipt.epoch.mode is not :direct
@@ -109,17 +110,17 @@ pub spec fn may_send(before: Replica, message: ToReplica, after: Replica, sent: 
         and reply.history.entries == has
     }
     :to_replica(_, :start(epoch, history)) => leads(after, epoch) and history.entries == has
-    :to_replica(_, :behind(_, epoch, some(size))) => {
+    :to_replica(_, :behind(_, epoch, some(size), _)) => {
       epoch == after.served
         and size == has.size
         and message is :forward(given, _)
         and given.epoch == epoch
     }
-    :to_replica(_, :catch_up(epoch, from, entries)) => {
+    :to_replica(_, :catch_up(epoch, from, entries, _)) => {
       leads(after, epoch)
         and from <= has.size
         and entries == has[from..]
-        and message is :behind(_, asked, some(_))
+        and message is :behind(_, asked, some(_), _)
         and asked == epoch
     }
     else => true

@@ -54,8 +54,8 @@ fn purpose(envelope: Envelope) -> Purpose {
       :frozen(reply) => :handover(reply.next, reply.history.entries.size)
       :start(epoch, shipped) => :handover(epoch, shipped.entries.size)
       :forward(receipt, _) => :service(receipt.epoch)
-      :request(epoch, _) | :complaint(_, epoch, _) => :service(epoch)
-      :behind(_, epoch, _) | :catch_up(epoch, _, _) => :service(epoch)
+      :request(epoch, _, _) | :complaint(_, epoch, _) => :service(epoch)
+      :behind(_, epoch, _, _) | :catch_up(epoch, _, _, _) => :service(epoch)
       :roll_call(epoch, _) | :present(_, epoch, _) => :service(epoch)
     }
   }

@@ -4,6 +4,7 @@ import ./handover { FrozenReply }
 import ./history { ClientId, Entry, History, Request, RequestId }
 import ./modes { Modes }
 import ./receipts { Receipt }
+import ./trips { Trip }
 
 // Why a switch is wanted.
 pub type Cause =
@@ -14,21 +15,21 @@ pub type Cause =
   | operator(Mode)             // This mode, which the leader was serving, is no longer listed.
   | told_to_lead(ReplicaId)    // The operator wants this replica to be the leader.
 
-// A leader numbers each sending of a receipt, so that a retry can be told from a doubled message.
-pub type Trip = Size
+// A replica numbers its requests for missing entries, so that a doubled one is answered only once.
+pub type Ask = Size
 
 // A leader numbers its roll calls, since several may be under way at once.
 pub type Roll = Size
 
 pub type ToReplica =
-  | request(Epoch, Request)
+  | request(Epoch, Request, Trip)
   | forward(Receipt, Trip)  // Asks the replica to sign for a request that the leader has ordered.
   | complaint(ClientId, Epoch, Cause)  // Asks the replica to lead a switch out of this epoch.
   | freeze(Epoch, Cause)  // Asks it to abandon every epoch before this one.
   | frozen(FrozenReply)
   | start(Epoch, History)
-  | behind(ReplicaId, Epoch, Size?)     // This is its history's size, if it has started the epoch.
-  | catch_up(Epoch, Size, List<Entry>)  // These are the leader's entries from this position on.
+  | behind(ReplicaId, Epoch, Size?, Ask)  // The size is its history's, if it has started the epoch.
+  | catch_up(Epoch, Size, List<Entry>, Ask)  // These are the leader's entries from this position.
   | roll_call(Epoch, Roll)
   | present(ReplicaId, Epoch, Roll)
 

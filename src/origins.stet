@@ -51,12 +51,12 @@ pub spec fn Submissions.has_all(self, entries: [Entry]) -> Bool {
 
 // Every other message carries only what some replica's history has had.
 pub spec fn Submissions.cover_message(self, envelope: Envelope) -> Bool {
-  if envelope is :to_replica(_, :request(_, request)) { @has(request) } else { true }
+  if envelope is :to_replica(_, :request(_, request, _)) { @has(request) } else { true }
 }
 
 pub spec fn Submissions.cover_backlog(self, node: Replica) -> Bool {
   every work in node.backlog.held {
-    if work is :request(_, request) { @has(request) }
+    if work is :request(_, request, _) { @has(request) }
   }
 }
 
@@ -76,7 +76,7 @@ pub proof fn step_invents_nothing(
 ) {
   require agreement.is_step(world, before, message, after, later)
   require submitted.cover_histories(world), submitted.cover_backlog(before)
-  require if message is :request(_, request) { submitted.has(request) }
+  require if message is :request(_, request, _) { submitted.has(request) }
   claim submitted.cover_histories(later)
   claim submitted.cover_backlog(after)
 

@@ -4,10 +4,11 @@ import ./conduct
 import ./epochs { Epoch, Mode, ReplicaCount, ReplicaId }
 import ./handover { FrozenReply }
 import ./history { ClientId, Entry, History, Request }
-import ./messages { Cause, Envelope, Roll, ToReplica, Trip, broadcast }
+import ./messages { Ask, Cause, Envelope, Roll, ToReplica, broadcast }
 import ./modes { Modes, majority_only }
 import ./monitor { Monitor }
 import ./receipts { Receipt }
+import ./trips { Trip, TripSet }
 
 pub type Replica {
   pub readonly id: ReplicaId,
@@ -19,8 +20,9 @@ pub type Replica {
   pub readonly replies: List<FrozenReply> = [],  // These are for a switch that it's leading.
   pub readonly backlog: Backlog,
   watcher: Monitor,
-  next_trip: Trip = 0,
-  relayed: Set<Trip> = Set(),  // It has passed these on down the chain that it's serving.
+  relayed: TripSet = TripSet(),  // It has passed these on in the epoch that it's serving.
+  latest_ask: Ask = 0,
+  answered: Set<(ReplicaId, Ask)> = Set(),  // It has sent or had an answer to these, in that epoch.
 }
   claim not @promised.is_before(@served)
   claim @replies.all_distinct(reply => reply.replica)
@@ -72,7 +74,7 @@ pub fn Replica.receive(edit self, take message: ToReplica, now: Int) -> List<Env
     or old message is :freeze(_, _) | :start(_, _)
 
   // Once a leader has added a request in an unlisted mode, it's leading a switch to a sturdier one.
-  claim if old message is :request(_, _)
+  claim if old message is :request(_, _, _)
       and @history.entries.size > (old @history).entries.size
       and @served.leader == @id
       and not @modes.has(@served.mode) {
@@ -84,14 +86,14 @@ pub fn Replica.receive(edit self, take message: ToReplica, now: Int) -> List<Env
   claim every sent in result { conduct.may_send(old self, old message, self, sent) }
 
   match take message {
-    :request(epoch, request) => @on_request(epoch, request, now)
+    :request(epoch, request, trip) => @on_request(epoch, request, trip, now)
     :forward(receipt, trip) => @on_forward(receipt, trip)
     :complaint(client, epoch, cause) => @on_complaint(client, epoch, cause)
     :freeze(next, _) => @on_freeze(next)
     :frozen(reply) => @on_frozen(reply)
     :start(epoch, history) => @on_start(epoch, history)
-    :behind(replica, epoch, size) => @on_behind(replica, epoch, size)
-    :catch_up(epoch, from, entries) => @on_catch_up(epoch, from, entries)
+    :behind(replica, epoch, size, ask) => @on_behind(replica, epoch, size, ask)
+    :catch_up(epoch, from, entries, ask) => @on_catch_up(epoch, from, entries, ask)
     :roll_call(epoch, roll) => [:to_replica(epoch.leader, :present(@id, epoch, roll))]
     :present(replica, epoch, roll) => @on_present(replica, epoch, roll)
   }
@@ -139,15 +141,20 @@ pub spec fn Replica.own_freeze(self) -> ToReplica { :freeze(@promised, :told_to_
 
 pub fn Replica.has_frozen(self, epoch: Epoch) -> Bool { epoch.is_before(@promised) }
 
-fn Replica.on_request(edit self, epoch: Epoch, request: Request, now: Int) -> List<Envelope> {
+fn Replica.on_request(
+  edit self,
+  epoch: Epoch,
+  request: Request,
+  trip: Trip,
+  now: Int,
+) -> List<Envelope> {
   if @has_frozen(epoch) { return [@redirect(request.id.client)] }
   if epoch.mode is not :direct and epoch.leader != @id { return [] }
-  if epoch != @served { return @defer(:request(epoch, request)) }
+  if epoch != @served { return @defer(:request(epoch, request, trip)) }
 
   known = @history.entries.size
   position = @history.execute(request)
-  sent = @pass_on(Receipt(epoch, position, @history.entries[position], @id), @next_trip)
-  @next_trip += 1
+  sent = @pass_on(Receipt(epoch, position, @history.entries[position], @id), trip)
   if position < known { return sent }
 
   @watcher.note_request(request.id.client, now)
@@ -162,9 +169,6 @@ fn Replica.on_forward(edit self, take receipt: Receipt, trip: Trip) -> List<Enve
     return @defer(:forward(receipt, trip))
   }
 
-  // Any link may double a message, so passing on every copy would multiply them down the chain.
-  if receipt.epoch.mode is :chain and not @relayed.add(trip) { return [] }
-
   if receipt.position == @history.entries.size { @history.replay(receipt.entry) }
   receipt.sign(@id)
   @pass_on(receipt, trip)
@@ -172,8 +176,13 @@ fn Replica.on_forward(edit self, take receipt: Receipt, trip: Trip) -> List<Enve
 
 // The modes differ in where a signed receipt goes next. The chain runs from the leader through the
 // replicas in the order of their ids, wrapping around.
-fn Replica.pass_on(self, receipt: Receipt, trip: Trip) -> List<Envelope> {
+fn Replica.pass_on(edit self, receipt: Receipt, trip: Trip) -> List<Envelope> {
   leader = receipt.epoch.leader
+
+  // Any link may double a message, so passing on every copy would multiply them.
+  is_relay = receipt.epoch.mode is :chain or (receipt.epoch.mode is :majority and @id == leader)
+  if is_relay and not @relayed.add(receipt.client(), trip) { return [] }
+
   next = (@id + 1) % @replicas
   reply: List<Envelope> = [:to_client(receipt.client(), :receipt(receipt))]
   match receipt.epoch.mode {
@@ -247,7 +256,8 @@ fn Replica.on_start(edit self, epoch: Epoch, take history: History) -> List<Enve
   @watcher.restart(history.entries.size)
   @history = history
   @replies.clear()
-  @relayed.clear()
+  @relayed = TripSet()
+  @answered.clear()
   @backlog.release(@id)
 }
 
@@ -263,21 +273,37 @@ fn Replica.defer(edit self, take work: Work) -> List<Envelope> {
 
   if not should_ask { return [] }
   size: Size? = if has_started { @history.entries.size } else { none }
-  [:to_replica(epoch.leader, :behind(@id, epoch, size))]
+  @latest_ask += 1
+  [:to_replica(epoch.leader, :behind(@id, epoch, size, @latest_ask))]
 }
 
-fn Replica.on_behind(self, replica: ReplicaId, epoch: Epoch, size: Size?) -> List<Envelope> {
-  proved require conduct.can_receive(self, :behind(replica, epoch, size))
+fn Replica.on_behind(
+  edit self,
+  replica: ReplicaId,
+  epoch: Epoch,
+  size: Size?,
+  ask: Ask,
+) -> List<Envelope> {
+  proved require conduct.can_receive(self, :behind(replica, epoch, size, ask))
 
-  if epoch != @served or epoch.leader != @id { return [] }
+  if epoch != @served or epoch.leader != @id or not @answered.add((replica, ask)) { return [] }
   from = size else return [:to_replica(replica, :start(epoch, @history))]
-  [:to_replica(replica, :catch_up(epoch, from, @history.entries[from..]))]
+  [:to_replica(replica, :catch_up(epoch, from, @history.entries[from..], ask))]
 }
 
-fn Replica.on_catch_up(edit self, epoch: Epoch, from: Size, entries: [Entry]) -> List<Envelope> {
+fn Replica.on_catch_up(
+  edit self,
+  epoch: Epoch,
+  from: Size,
+  entries: [Entry],
+  ask: Ask,
+) -> List<Envelope> {
   proved require epoch != @served or conduct.can_catch_up(@history.entries, from, entries)
 
   if @has_frozen(epoch) or epoch != @served { return [] }
+
+  // Work that's released may ask again, so acting on every copy would multiply the asks each time.
+  if not @answered.add((@id, ask)) { return [] }
 
   for offset, entry in entries {
     if from + offset == @history.entries.size { @history.replay(entry) }

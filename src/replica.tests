@@ -16,29 +16,30 @@ fn serving(id: ReplicaId, epoch: Epoch, clients: [ClientId], modes: Modes = all_
 
 test "in the direct mode, any replica answers the client at once" {
   var replica = Replica(2, 3, all_modes, window)
-  expect replica.receive(:request(first_epoch, request_from(7)), 0)
+  expect replica.receive(:request(first_epoch, request_from(7), 0), 0)
     == [:to_client(7, :receipt(receipt_for(7, first_epoch, 0, [2])))]
 }
 
 test "in the chain, a request goes from the head to the tail, which answers" {
   var head = serving(0, chain_epoch, []), tail = serving(2, chain_epoch, [])
-  expect head.receive(:request(chain_epoch, request_from(7)), 0)
+  expect head.receive(:request(chain_epoch, request_from(7), 0), 0)
     == [:to_replica(1, :forward(receipt_for(7, chain_epoch, 0, [0]), 0))]
-  expect tail.receive(:request(chain_epoch, request_from(7)), 0) == []
+  expect tail.receive(:request(chain_epoch, request_from(7), 0), 0) == []
   expect tail.receive(:forward(receipt_for(7, chain_epoch, 0, [0, 1]), 0), 0)
     == [:to_client(7, :receipt(receipt_for(7, chain_epoch, 0, [0, 1, 2])))]
 }
 
 test "the chain passes on a retry, even out of order, but not a doubled message" {
   var head = serving(0, chain_epoch, []), middle = serving(1, chain_epoch, [])
-  first = head.receive(:request(chain_epoch, request_from(7)), 0)[0]
-  retry = head.receive(:request(chain_epoch, request_from(7)), 0)[0]
+  first = head.receive(:request(chain_epoch, request_from(7), 0), 0)[0]
+  retry = head.receive(:request(chain_epoch, request_from(7), 1), 0)[0]
+  expect head.receive(:request(chain_epoch, request_from(7), each(0, 1)), 0) == []
   signed = receipt_for(7, chain_epoch, 0, [0, 1])
   expect middle.open(retry) == [:to_replica(2, :forward(signed, 1))]
   expect middle.open(first) == [:to_replica(2, :forward(signed, 0))]
   expect middle.open(first) == [] and middle.open(retry) == []
 
-  // The next chain's head has numbers of its own.
+  // What it passed on doesn't count in the next chain.
   later = chain_epoch.next(:chain, 2)
   _ = middle.receive(:start(later, history_of([7])), 0)
   expect middle.receive(:forward(receipt_for(7, later, 0, [2, 0]), 0), 0)
@@ -48,18 +49,20 @@ test "the chain passes on a retry, even out of order, but not a doubled message"
 test "in the majority mode, the leader votes and asks the others to" {
   var leader = serving(0, majority_epoch, [])
   vote = receipt_for(7, majority_epoch, 0, [0])
-  expect leader.receive(:request(majority_epoch, request_from(7)), 0) == [
+  expect leader.receive(:request(majority_epoch, request_from(7), 0), 0) == [
     :to_client(7, :receipt(vote)),
     :to_replica(1, :forward(vote, 0)),
     :to_replica(2, :forward(vote, 0)),
   ]
+  expect leader.receive(:request(majority_epoch, request_from(7), 0), 0) == []
+  expect leader.receive(:request(majority_epoch, request_from(7), 1), 0).size == 3
 }
 
 test "a frozen replica redirects work, and signs for none" {
   var replica = serving(each(0, 1, 2), chain_epoch, [])
   _ = replica.receive(:freeze(majority_epoch, crowded), 0)
   redirect = Envelope.to_client(7, :redirect(majority_epoch))
-  expect replica.receive(:request(chain_epoch, request_from(7)), 0) == [redirect]
+  expect replica.receive(:request(chain_epoch, request_from(7), 0), 0) == [redirect]
   expect replica.receive(:forward(receipt_for(7, chain_epoch, 0, [0]), 0), 0) == [redirect]
   expect replica.history.entries.is_empty()
 }
@@ -88,7 +91,7 @@ test "a leader starts its epoch once, when a majority has frozen" {
 
 test "a request that's retried across a switch keeps its position" {
   var head = serving(0, chain_epoch, [7, 8])
-  expect head.receive(:request(chain_epoch, request_from(7)), 0)
+  expect head.receive(:request(chain_epoch, request_from(7), 0), 0)
     == [:to_replica(1, :forward(receipt_for(7, chain_epoch, 0, [0]), 0))]
   expect head.history.records.get("stock") == 2
 }
@@ -115,11 +118,11 @@ test "a replica that missed some entries, or the start, catches up and then vote
 test "a replica takes only the entries that come next, and only in the epoch that it serves" {
   ordered = history_of([5, 6, 7])
   var follower = serving(1, majority_epoch, [5])
-  _ = follower.receive(:catch_up(majority_epoch, 2, ordered.entries[2..]), 0)
-  _ = follower.receive(:catch_up(majority_epoch.next(:chain, 0), 1, ordered.entries[1..]), 0)
+  _ = follower.receive(:catch_up(majority_epoch, 2, ordered.entries[2..], 1), 0)
+  _ = follower.receive(:catch_up(majority_epoch.next(:chain, 0), 1, ordered.entries[1..], 2), 0)
   expect follower.history == history_of([5])
 
-  _ = follower.receive(:catch_up(majority_epoch, 0, ordered.entries), 0)
+  _ = follower.receive(:catch_up(majority_epoch, 0, ordered.entries, 3), 0)
   expect follower.history == ordered
 }
 
@@ -127,9 +130,10 @@ test "a frozen replica asks for the start only when a request is retried" {
   var replica = Replica(1, 3, all_modes, window)
   next = chain_epoch.next(:direct, 0)
   _ = replica.receive(:freeze(next, crowded), 0)
-  expect replica.receive(:request(next, request_from(7)), 0) == []
-  expect replica.receive(:request(next, request_from(7)), 0)
-    == [:to_replica(0, :behind(1, next, none))]
+  expect replica.receive(:request(next, request_from(7), 0), 0) == []
+  expect replica.receive(:request(next, request_from(7), 0), 0) == []
+  expect replica.receive(:request(next, request_from(7), 1), 0)
+    == [:to_replica(0, :behind(1, next, none, 1))]
 }
 
 test "a quiet chain stays longer if it inherited a long history" {
@@ -137,7 +141,7 @@ test "a quiet chain stays longer if it inherited a long history" {
   var head = serving(0, chain_epoch, List.filled_by(inherited, client => client))
   for turn in 0..stay {
     expect not head.has_frozen(chain_epoch)
-    _ = head.receive(:request(chain_epoch, request_from(inherited + turn)), turn * window)
+    _ = head.receive(:request(chain_epoch, request_from(inherited + turn), 0), turn * window)
   }
 
   expect head.promised == chain_epoch.next(:direct, 0)
@@ -148,7 +152,7 @@ fn Replica.serve(edit self, requests: Int, gap: Int) -> ignorable List<Envelope>
   var sent = List<Envelope>()
   for _ in 0..requests {
     turn = @history.entries.size
-    sent += @receive(:request(@served, request_from(turn)), turn * gap)
+    sent += @receive(:request(@served, request_from(turn), 0), turn * gap)
   }
 
   sent
@@ -224,7 +228,7 @@ test "the leader of an unlisted mode handles a request as usual, and then leads 
 test "neither a retry nor a replica that isn't the leader ends an unlisted mode" {
   var head = serving(0, chain_epoch, [7], majority_only), follower = serving(1, first_epoch, [])
   follower.set_modes(majority_only)
-  _ = head.receive(:request(chain_epoch, request_from(7)), 0)
+  _ = head.receive(:request(chain_epoch, request_from(7), 0), 0)
   follower.serve(1, gap: 0)
   expect head.promised == chain_epoch and follower.promised == first_epoch
 }

@@ -48,11 +48,11 @@ test "a crowd moves to the chain, and no further" (seed: u32) {
   expect done.nodes.replicas.all(each => each.served.mode is :chain and each.served.number == 1)
 }
 
-// The head hears each request twice, and so sends it down the 12 links twice.
+// Each request goes to the head, and then over 12 links, as it does without the doubling.
 test "doubled messages don't double again at each link of the chain" {
   done = simulate_text("replicas 12\nat 0 duplicate 100%\nat 0 ann add x 1\nat 0 bob add x 1")
   expect done.modes() == [:chain] and done.is_complete()
-  expect done.costs.messages_in(:chain) == 2 * (1 + 2 * 12)
+  expect done.costs.messages_in(:chain) == 2 * (1 + 12)
 }
 
 test "doubling a tenth of the messages doesn't multiply what a crowd's switch ships" {
@@ -434,7 +434,7 @@ fn load_of(plan: Workload) -> Load {
     if next.event is :arrival(_, ticket) {
       messages += 1
       envelope = simulation.nodes.in_flight[ticket]
-      if envelope is :to_replica(_, :frozen(_) | :start(_, _) | :catch_up(_, _, _)) {
+      if envelope is :to_replica(_, :frozen(_) | :start(_, _) | :catch_up(_, _, _, _)) {
         histories += 1
       }
     }
@@ -472,7 +472,7 @@ test "a second copy never makes a replica ask for entries, or go through its bac
         :to_replica(id, message) = envelope else continue
         var twin = copy simulation.nodes.replicas[id]
         for sent in twin.receive(message, next.at) {
-          expect sent is not :to_replica(_, :behind(_, _, _) | :request(_, _))
+          expect sent is not :to_replica(_, :behind(_, _, _, _) | :request(_, _, _))
           expect sent is not :to_replica(_, :forward(_, _)) or recipient(sent) != :replica(id)
         }
       }
@@ -707,7 +707,7 @@ fn Twins.note_from_replica(edit self, id: ReplicaId, envelopes: [Envelope]) {
 fn Twins.note_from_client(edit self, envelopes: [Envelope]) {
   @sent.extend(envelopes)
   for envelope in envelopes {
-    :to_replica(_, :request(epoch, request)) = envelope else continue
+    :to_replica(_, :request(epoch, request, _)) = envelope else continue
     if @asked_in.get_or_insert(request.id, epoch) != epoch { @retries.push((epoch, request.id)) }
   }
 }
@@ -760,9 +760,9 @@ fn as_handover(envelope: Envelope) -> (Epoch, Int)? {
 fn service_mode(envelope: Envelope) -> Mode? {
   match envelope {
     :to_client(_, :receipt(receipt)) | :to_replica(_, :forward(receipt, _)) => receipt.epoch.mode
-    :to_replica(_, :request(epoch, _) | :complaint(_, epoch, _) | :catch_up(epoch, _, _)) =>
+    :to_replica(_, :request(epoch, _, _) | :complaint(_, epoch, _) | :catch_up(epoch, _, _, _)) =>
       epoch.mode
-    :to_replica(_, :behind(_, epoch, _) | :roll_call(epoch, _) | :present(_, epoch, _)) =>
+    :to_replica(_, :behind(_, epoch, _, _) | :roll_call(epoch, _) | :present(_, epoch, _)) =>
       epoch.mode
     else => none
   }
