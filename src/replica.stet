@@ -1,4 +1,5 @@
 // The rules that a replica follows, in each mode and between them.
+import cost
 import ./backlog { Backlog, Work }
 import ./conduct
 import ./epochs { Epoch, Mode, ReplicaCount, ReplicaId }
@@ -221,6 +222,9 @@ fn Replica.on_present(edit self, replica: ReplicaId, epoch: Epoch, roll: Roll) -
 
 // The freeze goes to this replica too, so that even a lone replica's switch can be observed.
 fn Replica.lead_switch(edit self, abandoned: Epoch, cause: Cause) -> List<Envelope> {
+  // An outage may bring thousands of attempts, so their work mustn't grow with the history.
+  claim cost.steps() <= 100 * (@replicas + old @replies.size)
+
   mode = cause.next_mode(abandoned.mode, @modes) else return []
   next = abandoned.next(mode, @id)
   sent = @on_freeze(next)
@@ -228,6 +232,8 @@ fn Replica.lead_switch(edit self, abandoned: Epoch, cause: Cause) -> List<Envelo
 }
 
 fn Replica.on_freeze(edit self, next: Epoch) -> List<Envelope> {
+  claim cost.steps() <= 100 * (1 + old @replies.size)
+
   if not @promised.is_before(next) { return [] }
 
   @promised = next
