@@ -21,6 +21,7 @@
 14. With no faults and no rival switch, the replica that's told to lead becomes the leader.
 15. Moving the lead never loses or moves an acknowledged request, or applies a request twice.
 16. Doubling messages never multiplies a switch's cost by the size of the crowd.
+17. An attempt that ships nothing takes no longer to simulate because the history is long.
 
 They all hold under every list of modes, however it changes midstream, and however the lead is moved.
 

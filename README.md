@@ -41,7 +41,7 @@ It exits with 0 if every request was acknowledged, 1 if some weren't, 2 for a ba
 
 A workload may have at most 10,000,000 requests divided by its number of replicas, rounded down and counting every repeat. That's 3,333,333 for three replicas. One with more is refused, at the line that takes it over.
 
-The whole run is kept in memory. At the limit that takes about 2 GB with 3 or 99 replicas, and 4 GB with one. `--requests`, a switch late in the run or millions of clients can each make it two or three times as much. Every switch copies whole histories, so a long run with heavy loss is slow. Attempts that are under way at once each have their own copies, so several `lead` lines at the same time can take more still.
+The whole run is kept in memory. At the limit that takes about 2 GB with 3 or 99 replicas, and 4 GB with one. `--requests`, a switch late in the run or millions of clients can each make it two or three times as much. After every switch each replica has its own copy of the whole history, so a long run with heavy loss is slow. An attempt that fails copies none.
 
 ## Workloads
 
@@ -161,6 +161,7 @@ Costs and the limit:
 
 - Each recorded attempt that started its mode becomes a switch. A switch's leader, cause, time and end all come from one attempt (`Ledger.switches`).
 - A switch's messages, entries and retries are those recorded for that attempt, and for the failed ones just before it in the order of epochs. The time of its last attempt is the latest at which one of them began (`Ledger.switches`). The order of the switches, the mode that each one left and the time of its first attempt are only tested.
+- The work of beginning an attempt, or of freezing for one, has a bound that doesn't depend on the history's length (`Replica.lead_switch`, `Replica.on_freeze`). That goes by Stet's model of steps. The time that a whole outage takes to simulate is only tested.
 - No workload is run, alone or in a comparison, if the requests that were read from it are over the limit, counting repeats (`parse`, `simulator.run`). That limits the number of requests, and not memory or time.
 
 The proofs don't cover:

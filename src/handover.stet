@@ -3,7 +3,7 @@ import ./epochs { Epoch, ReplicaCount, ReplicaId, majority_of }
 import ./history { Entry, History }
 
 // The replica has frozen every epoch before `next`. The last one that it served left this history.
-pub data FrozenReply { replica: ReplicaId, next: Epoch, served: Epoch, history: History }
+pub data FrozenReply { replica: ReplicaId, next: Epoch, served: Epoch, history: Frozen<History> }
 
 // The freshest history is the longest one of the latest epoch.
 pub fn freshness(served: Epoch, history: History) -> ((Int, Int, Int), Int) {

@@ -27,7 +27,7 @@ pub type ToReplica =
   | complaint(ClientId, Epoch, Cause)  // Asks the replica to lead a switch out of this epoch.
   | freeze(Epoch, Cause)  // Asks it to abandon every epoch before this one.
   | frozen(FrozenReply)
-  | start(Epoch, History)
+  | start(Epoch, Frozen<History>)
   | behind(ReplicaId, Epoch, Size?, Ask)  // The size is its history's, if it has started the epoch.
   | catch_up(Epoch, Size, List<Entry>, Ask)  // These are the leader's entries from this position.
   | roll_call(Epoch, Roll)

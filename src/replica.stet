@@ -15,9 +15,9 @@ pub type Replica {
   pub readonly id: ReplicaId,
   pub readonly replicas: ReplicaCount,
   pub readonly modes: Modes,
-  pub readonly served: Epoch,    // The history belongs to this epoch.
+  pub readonly served: Epoch,  // The history belongs to this epoch.
   pub readonly promised: Epoch,  // Every epoch before this one is frozen here.
-  pub readonly history: History,
+  pub readonly history: Frozen<History>,  // Replies and starts share it until it's next changed.
   pub readonly replies: List<FrozenReply> = [],  // These are for a switch that it's leading.
   pub readonly backlog: Backlog,
   watcher: Monitor,
@@ -42,7 +42,7 @@ pub fn Replica.new(
     modes,
     served: first,
     promised: first,
-    history: History(),
+    history: Frozen.of(History()),
     backlog: Backlog(),
     watcher: Monitor(overlap_window),
   }
@@ -154,7 +154,7 @@ fn Replica.on_request(
   if epoch != @served { return @defer(:request(epoch, request, trip)) }
 
   known = @history.entries.size
-  position = @history.execute(request)
+  position = @history.edit_value(history => history.execute(request))
   sent = @pass_on(Receipt(epoch, position, @history.entries[position], @id), trip)
   if position < known { return sent }
 
@@ -170,7 +170,10 @@ fn Replica.on_forward(edit self, take receipt: Receipt, trip: Trip) -> List<Enve
     return @defer(:forward(receipt, trip))
   }
 
-  if receipt.position == @history.entries.size { @history.replay(receipt.entry) }
+  if receipt.position == @history.entries.size {
+    @history.edit_value(history => history.replay(receipt.entry))
+  }
+
   receipt.sign(@id)
   @pass_on(receipt, trip)
 }
@@ -254,7 +257,7 @@ fn Replica.on_frozen(edit self, take reply: FrozenReply) -> List<Envelope> {
   sent + @on_start(next, history)
 }
 
-fn Replica.on_start(edit self, epoch: Epoch, take history: History) -> List<Envelope> {
+fn Replica.on_start(edit self, epoch: Epoch, take history: Frozen<History>) -> List<Envelope> {
   if @has_frozen(epoch) or epoch == @served { return [] }
 
   @served = epoch
@@ -312,7 +315,9 @@ fn Replica.on_catch_up(
   if not @answered.add((@id, ask)) { return [] }
 
   for offset, entry in entries {
-    if from + offset == @history.entries.size { @history.replay(entry) }
+    if from + offset == @history.entries.size {
+      @history.edit_value(history => history.replay(entry))
+    }
   }
 
   @backlog.release(@id)

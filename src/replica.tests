@@ -79,7 +79,7 @@ test "a leader starts its epoch once, when a majority has frozen" {
   expect leader.receive(:complaint(7, first_epoch, crowded), 0)
     .has(:to_replica(2, :freeze(chain_epoch, crowded)))
 
-  own = FrozenReply { replica: 0, next: chain_epoch, served: first_epoch, history: History() }
+  own = FrozenReply { replica: 0, next: chain_epoch, served: first_epoch, history: history_of([]) }
   expect leader.receive(:frozen(own), 0) == [] and leader.receive(:frozen(own), 0) == []
 
   start = ToReplica.start(chain_epoch, history_of([7]))
@@ -255,7 +255,7 @@ test "a replica that's told to lead tries for the next epoch, in the same mode" 
   epoch = each(first_epoch, chain_epoch, majority_epoch)
   var replica = serving(1, epoch, [])
   next = epoch.next(epoch.mode, 1)
-  own = FrozenReply { replica: 1, next, served: epoch, history: History() }
+  own = FrozenReply { replica: 1, next, served: epoch, history: history_of([]) }
   freeze = ToReplica.freeze(next, :told_to_lead(1))
   expect replica.take_lead() == [
     :to_replica(1, :frozen(own)),

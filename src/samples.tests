@@ -18,10 +18,10 @@ pub fn request_from(client: ClientId) -> Request {
   Request { id: RequestId { client, sequence: 1 }, operation: add_one() }
 }
 
-pub fn history_of(clients: [ClientId]) -> History {
+pub fn history_of(clients: [ClientId]) -> Frozen<History> {
   var history = History()
   for client in clients { _ = history.execute(request_from(client)) }
-  history
+  Frozen.of(history)
 }
 
 // The receipt for `request_from(client)`, in a history that has only such requests.

@@ -5,9 +5,10 @@ set -eu
 
 {
   echo 'at 0 ann add x 1 times 1000000'
+  printf 'at 10000000 crash r2\nat 10000000 crash r3\nat 13600000 restart r2\n'
   for second in $(seq 10000 13599); do echo "at ${second}000 c$second get x"; done
-} > calm
-printf 'at 10000000 crash r2\nat 10000000 crash r3\nat 13600000 restart r2\n' | cat calm - > outage
+} > outage
+grep -vE 'crash|restart' outage > calm
 
 # The limit goes by the run without the outage, so that it suits a slow machine too.
 began=$(date +%s)
@@ -15,3 +16,26 @@ began=$(date +%s)
 limit=$((10 * ($(date +%s) - began + 1)))
 timeout $limit "$PROGRAM" outage > out || { echo "the outage didn't end well in $limit s"; exit 1; }
 grep -q 'over 12645 attempts' out || { echo "expected 12645 attempts: $(cat out)"; exit 1; }
+
+# A shorter one, with its whole report.
+{
+  echo 'at 0 ann add x 1 times 200000'
+  printf 'at 2000000 crash r2\nat 2000000 crash r3\nat 2900000 restart r2\n'
+  for second in $(seq 2000 2899); do echo "at ${second}000 c$second get x"; done
+} | "$PROGRAM" > out
+diff - out <<'END'
+Switch 1 at 2900015 ms: direct -> majority, led by r1
+  cause    failure: c2899#1 timed out
+  history  200,001 entries handed over
+  cost     8 ms, 118,766 messages, 600,002 entries shipped, 900 requests retried, over 3160 attempts, the first at 2000127 ms
+
+mode      requests  messages  median wait  longest wait
+direct      200000   1202720         8 ms         10 ms
+chain            0         0
+majority       900    246980    451039 ms     900035 ms
+
+record   value
+x       200000
+
+200,900 of 200,900 requests acknowledged, with 1 switch.
+END
