@@ -924,6 +924,57 @@ test "a lead line for a replica that doesn't exist exits with 2" with scenarios 
   })
 }
 
+test "a client with a majority in reach outlasts a service that keeps switching" with scenarios {
+  var input = "replicas 99\ndelay 17500 35000\n"
+  for replica in 2..=50 { input += "at 0 crash r{replica}\n" }
+  input += "at 0 ann put x 1\n"
+  for pair in [140, 460] {
+    input += "at {pair}000000 a{pair} get x\nat {pair}000000 b{pair} get x\n"
+    for lone in pair + 110..=pair + 159 by 7 { input += "at {lone}000000 q{lone} get x\n" }
+  }
+
+  stdout = """
+    Switch 1 at 140061663 ms: direct -> chain, led by r1
+      cause    contention: the replicas disagreed about a140#1
+      history  3 entries handed over
+      cost     67501 ms, 697 messages, 441 entries shipped, 11 requests retried
+
+    Switch 2 at 299061974 ms: chain -> direct, led by r1
+      cause    quiet: requests stopped overlapping
+      history  11 entries handed over
+      cost     67022 ms, 895 messages, 1,225 entries shipped, 13 requests retried
+
+    Switch 3 at 460100673 ms: direct -> chain, led by r1
+      cause    contention: the replicas disagreed about b460#1
+      history  13 entries handed over
+      cost     66635 ms, 1,197 messages, 1,911 entries shipped, 21 requests retried
+
+    Switch 4 at 619055754 ms: chain -> direct, led by r1
+      cause    quiet: requests stopped overlapping
+      history  21 entries handed over
+      cost     67617 ms, 1,295 messages, 2,695 entries shipped, 21 requests retried
+
+    Switch 5 at 802557576 ms: direct -> majority, led by r51
+      cause    failure: q612#1 timed out
+      history  21 entries handed over
+      cost     69205 ms, 1,216 messages, 3,087 entries shipped, 21 requests retried
+
+    mode      requests  messages   median wait  longest wait
+    direct           0    245715
+    chain            0     83426
+    majority        21      3129  503863058 ms  802696269 ms
+
+    record  value
+    x           1
+
+    21 of 21 requests acknowledged, with 5 switches.
+
+    """
+  with_tool(() => {
+    expect run_command("", input: input) == CommandResult { stdout }
+  })
+}
+
 test "the sample day goes through every mode and back" with scenarios {
   with_tool(() => {
     lines = run_command("day").stdout.lines()
