@@ -513,6 +513,51 @@ fn troubled_workload(seed: u32, replicas: FewReplicas) -> Text {
   each(variants(text, seed, replicas, span: 3000))
 }
 
+// Whether the faults leave this client in reach of a majority, with nothing being lost.
+fn ends_in_reach(plan: Workload, client: ClientId) -> Bool {
+  var is_up = List.filled(plan.replicas, true), apart = List<Node>(), loss = 0
+  for (_, step) in plan.steps.sorted_by(((at, _)) => at) {
+    match step {
+      :fault(:crash(id)) => is_up[id] = false
+      :fault(:restart(id)) => is_up[id] = true
+      :fault(:partition(nodes)) => apart = nodes
+      :fault(:percent(:lose, percent)) => loss = percent
+      else => {}
+    }
+  }
+
+  var reached = 0
+  for id, up in is_up {
+    if up and apart.has(:replica(id)) == apart.has(:client(client)) { reached += 1 }
+  }
+
+  loss == 0 and 2 * reached > plan.replicas
+}
+
+// Few workloads keep a client waiting for long, so each request is taken to be at its last timeout
+// already. With the longest delays, a stalled message may take most of the longest timeout.
+test "a client that's left in reach of a majority is answered, however long it has waited" (
+  seed: u32,
+  replicas: FewReplicas,
+) {
+  slow = "{divided_workload(seed, replicas)}at 0 stall 100%".replace("delay 1 ", "delay 1 60000 #")
+  plan = workload.parse(if each(false, true) { slow } else { troubled_workload(seed, replicas) })
+  var simulation = Simulation(plan)
+  while simulation.agenda.pop(is_earlier) is some(next) {
+    for edit caller in simulation.callers {
+      caller.timeouts = max(caller.timeouts, max_timeouts - 1)
+    }
+
+    simulation.handle(next)
+  }
+
+  for id, caller in simulation.callers {
+    if ends_in_reach(plan, id) {
+      expect simulation.nodes.clients[id].pending is none and caller.queue.is_empty()
+    }
+  }
+}
+
 // When things happened, as seen in the nodes themselves and not in the ledger.
 type Timeline {
   sent: Map<Text, Int> = Map(),  // The requests go by their names in the report.
