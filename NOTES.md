@@ -1,15 +1,14 @@
 # Notes
 
 ## Open questions
-- What should a `lead` line do if the mode is no longer listed? A switch "in the same mode" would break rule 12, and doing nothing would break rule 14. So the replica tries for the next sturdier mode that's listed, and the cause is still `operator: r2 was told to lead`.
-- May a run of `lead` lines make a client give up? They aren't fault lines, but each can put off its complaint, so a hundred or more could use up its timeouts and break rule 5. So if nothing is being lost and the client is in reach of a majority, its timeouts count only after the last `lead` line too.
+None.
 
 ## Rules that must always hold
 1. A request that was acknowledged in one mode is in the same position, with the same answer, in every later mode.
 2. Once a replica has frozen a mode, it never acknowledges new work in it.
 3. A request takes effect only once, however often it's retried, even across a switch.
 4. The answers are those that a single copy of the records would give, and nobody reads a value that's older than a write they could have known of.
-5. Every request is acknowledged in the end, if the network settles with its client in reach of a majority of the replicas.
+5. A client with a majority in reach and nothing being lost has every request acknowledged, and every run ends.
 6. Every switch is reported, with its cause and its cost.
 7. No switch is dated before the request named in its cause was sent.
 8. No finished switch is listed after one that began only when it was already over.
@@ -28,7 +27,7 @@ They all hold under every list of modes, however it changes midstream, and howev
 ## Other rules
 - A replica may crash, but never lies or loses its disk.
 - A request that was never acknowledged may take effect, at most once. A client that gives up can't tell whether it did.
-- A client gives up at the 200th timeout of one request after the workload's last fault line, which a `modes` or `lead` line isn't, and doesn't send its remaining requests. Lasting heavy loss, such as 60%, can bring that about even with every replica up. With no loss and a majority in reach, only timeouts after the last `lead` line count.
+- A client gives up at the 200th timeout of one request after the workload's last fault line, which a `modes` or `lead` line isn't, and doesn't send its remaining requests. Lasting heavy loss, such as 60%, can bring that about even with every replica up. It never gives up while the loss is 0% and a majority is in its reach.
 - There are no checkpoints, so a switch's cost grows with the run. Where switches keep coming, as with 30% loss, twice the requests take at least four times as long to simulate.
 - A client's timeout is (replicas + 3) × the longest delay + 1 ms. Once a request is old, it's an eighth of the request's age, up to an hour.
 - A client complains at its second timeout in an epoch, or its third in the majority mode. It asks the replica after the leader to lead the switch, and the next one at each further timeout.

@@ -174,7 +174,7 @@ The proofs don't cover:
 
 These are tried on generated workloads with faults, and most of them under changing lists of modes and with `lead` lines too:
 
-- That requests are acknowledged at all, once the network settles with a majority in reach.
+- That a client has every request acknowledged, however long it has waited, once the network settles with a majority in its reach and no loss. Also that the run ends.
 - That each try at a request costs only a few messages for each replica, however many are doubled.
 - That a crowd's run sends only a few histories for each replica and attempt, however many messages are doubled.
 - That, with every mode listed, the majority mode ends soon after every replica is back, even under a crowd, and doesn't give way to a quicker mode while one stays down.

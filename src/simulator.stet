@@ -8,7 +8,8 @@ import ./modes { all_modes }
 import ./network { Network }
 import ./workload { Batch, Node, Step, Workload }
 
-// A client gives up on a request after this many timeouts, counted from the workload's last fault.
+// A client that's out of reach of a majority, or whose messages are being lost, gives up on a
+// request after this many timeouts, counted from the workload's last fault.
 const max_timeouts = 200
 
 const longest_backoff = 3_600_000
@@ -33,7 +34,6 @@ pub type Simulation {
   callers: List<Caller>,
   timeout: Int,
   last_fault_at: Int = 0,
-  last_lead_at: Int = 0,
   now: Int = 0,
   agenda: Heap<Scheduled> = Heap(),
   scheduled: Int = 0,
@@ -67,7 +67,6 @@ fn Simulation.new(plan: Workload) -> Simulation {
   for (at, step) in plan.steps {
     simulation.schedule(at, :step(step))
     if step is :fault(_) { simulation.last_fault_at = max(simulation.last_fault_at, at) }
-    if step is :lead(_) { simulation.last_lead_at = max(simulation.last_lead_at, at) }
   }
 
   simulation
@@ -131,11 +130,10 @@ fn Simulation.time_out(edit self, request: RequestId) {
   @set_timer(id)
 }
 
-// A `lead` line isn't a fault, but each one can put off a client's complaint. A run of them mustn't
-// make a client give up if the service could answer it.
+// Any switch can put off a client's complaint, so no number of timeouts is enough for one that the
+// service could answer. Its run still ends, since the lines and requests that bring switches do.
 fn Simulation.counts_timeouts(self, id: ClientId) -> Bool {
-  if @now <= @last_fault_at { return false }
-  @now > @last_lead_at or not @links.reaches_majority(:client(id), @nodes.replicas.size)
+  @now > @last_fault_at and not @links.reaches_majority(:client(id), @nodes.replicas.size)
 }
 
 fn Simulation.arrive(edit self, from: Node, ticket: Ticket) {
