@@ -558,6 +558,45 @@ test "a client that's left in reach of a majority is answered, however long it h
   }
 }
 
+// Heavy loss lasts, so clients give up. Long afterward, lead lines and new requests stir up the
+// work that the replicas were holding for them.
+fn hopeless_workload(seed: u32, replicas: FewReplicas) -> Text {
+  var rng = random.new(seed)
+  var text = "seed {seed}\nreplicas {replicas}\nat 0 lose {rng.between(55, 85)}%\n"
+  for client in 0..3 {
+    text += "at 0 c{client} add x 1 times 3\nat {rng.below(workload.last_moment)} c{client} get x\n"
+  }
+
+  text += "at {rng.below(workload.last_moment)} late get x\n"
+  each(variants(text, seed, replicas, span: workload.last_moment))
+}
+
+test "a client tries until a request's 200th timeout, and after that does nothing at all" (
+  seed: u32,
+  replicas: FewReplicas,
+) {
+  var simulation = Simulation(workload.parse(hopeless_workload(seed, replicas)))
+  var timeouts = Map<RequestId, Int>(), gone = Map<ClientId, Client>()
+  while simulation.agenda.pop(is_earlier) is some(next) {
+    (tickets, answered) = (simulation.nodes.next_ticket, simulation.nodes.acknowledged.size)
+    is_for_gone = next.event is :arrival(_, ticket)
+      and recipient(simulation.nodes.in_flight[ticket]) is :client(id)
+      and gone.has(id)
+    simulation.handle(next)
+    has_sent = simulation.nodes.next_ticket > tickets
+    clients = simulation.nodes.clients
+    if next.event is :timeout(request) and clients[request.client].pending?.id == request {
+      timeouts.increment(request)
+      expect has_sent == (timeouts[request] < 200)
+      if not has_sent { gone[request.client] = clients[request.client] }
+    }
+
+    expect not (is_for_gone and has_sent)
+    expect gone.all((id, client) => clients[id] == client)
+    expect simulation.nodes.acknowledged[answered..].all(each => not gone.has(each.client()))
+  }
+}
+
 // When things happened, as seen in the nodes themselves and not in the ledger.
 type Timeline {
   sent: Map<Text, Int> = Map(),  // The requests go by their names in the report.
