@@ -21,13 +21,14 @@ None.
 15. Moving the lead never loses or moves an acknowledged request, or applies a request twice.
 16. Doubling messages never multiplies a switch's cost by the size of the crowd.
 17. An attempt that ships nothing takes no longer to simulate because the history is long.
+18. A client that has given up never sends anything again, or has another request acknowledged.
 
 They all hold under every list of modes, however it changes midstream, and however the lead is moved.
 
 ## Other rules
 - A replica may crash, but never lies or loses its disk.
 - A request that was never acknowledged may take effect, at most once. A client that gives up can't tell whether it did.
-- A client gives up at the 200th timeout of one request after the workload's last fault line, which a `modes` or `lead` line isn't, and doesn't send its remaining requests. Lasting heavy loss, such as 60%, can bring that about even with every replica up. It never gives up while the loss is 0% and a majority is in its reach.
+- A client gives up at the 200th timeout of one request after the workload's last fault line, which a `modes` or `lead` line isn't, and doesn't send its remaining requests. It ignores whatever reaches it, though those messages are still sent and counted. Lasting heavy loss, such as 60%, can bring that about even with every replica up. It never gives up while the loss is 0% and a majority is in its reach.
 - There are no checkpoints, so a switch's cost grows with the run. Where switches keep coming, as with 30% loss, twice the requests take at least four times as long to simulate.
 - A client's timeout is (replicas + 3) × the longest delay + 1 ms. Once a request is old, it's an eighth of the request's age, up to an hour.
 - A client complains at its second timeout in an epoch, or its third in the majority mode. It asks the replica after the leader to lead the switch, and the next one at each further timeout.

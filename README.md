@@ -145,6 +145,7 @@ Requests and answers:
 - No request is acknowledged twice, or is in a history twice (`Cluster`, `History`).
 - A history's records and answers are those of a single copy that applies its requests once each, in order. That includes overflows (`History`).
 - Only a request that a client made, with the operation that it gave, is acknowledged or put in a history. A client moves on to its next request only once this one is acknowledged (`Cluster`).
+- A client that has given up never sends anything again, or has another request acknowledged (`Client`, `Cluster`). A request that it sent earlier may still take effect. When it gives up is only tested.
 - A request is ordered after all those that were acknowledged, to any client, before it was first sent (`Cluster`).
 - At every moment, the longest history of the latest epoch has every acknowledged request, with its position and answer (`Cluster.history`). It may also have requests that weren't acknowledged. A later switch may reorder or drop those, but never so as to change an acknowledged answer.
 - A replica that applies the leader's entry gets the leader's position and answer (`History.replay`).
@@ -175,6 +176,7 @@ The proofs don't cover:
 These are tried on generated workloads with faults, and most of them under changing lists of modes and with `lead` lines too:
 
 - That a client has every request acknowledged, however long it has waited, once the network settles with a majority in its reach and no loss. Also that the run ends.
+- That a client whose messages are being lost gives up at a request's 200th timeout.
 - That each try at a request costs only a few messages for each replica, however many are doubled.
 - That a crowd's run sends only a few histories for each replica and attempt, however many messages are doubled.
 - That, with every mode listed, the majority mode ends soon after every replica is back, even under a crowd, and doesn't give way to a quicker mode while one stays down.

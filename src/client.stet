@@ -12,13 +12,19 @@ pub type Client {
   pub readonly sequence: Size = 0,
   pub readonly pending: Request? = none,
   pub readonly progress: Progress = Progress {},
-  trip: Trip = 0,  // This is the number of its latest sending.
+  pub readonly has_given_up: Bool = false,  // Its request then stays pending for good.
+  trip: Trip = 0,                           // This is the number of its latest sending.
 }
   claim if @pending is some(request) {
     request.id == RequestId { client: @id, sequence: @sequence }
   }
   // It counts signatures only for the request that it's waiting for.
   claim if @progress.tally is some(receipt) { receipt.entry.request == @pending }
+  // Nothing revives a client that has given up, and it can't submit another request.
+  claim if @has_given_up { @pending is not none }
+  claim every method {
+    if old @has_given_up { identical(self, old self) }
+  }
 
 // How far the pending request has got in the client's current epoch.
 pub type Progress {
@@ -47,6 +53,9 @@ pub fn Client.submit(edit self, take operation: Operation) -> List<Envelope> {
 }
 
 pub fn Client.receive(edit self, message: ToClient) -> List<Envelope> {
+  claim if old @has_given_up { result.is_empty() }
+
+  if @has_given_up { return [] }
   match message {
     :receipt(receipt) => @count(receipt)
     :redirect(epoch) => {
@@ -59,7 +68,7 @@ pub fn Client.receive(edit self, message: ToClient) -> List<Envelope> {
 
 // Ends the pending request if a quorum has signed for it.
 pub fn Client.take_acknowledgement(edit self) -> Receipt? {
-  if not (try @progress.tally).has_quorum(@replicas) { return none }
+  if @has_given_up or not (try @progress.tally).has_quorum(@replicas) { return none }
   @pending = none
   @progress.tally.take()
 }
@@ -67,6 +76,9 @@ pub fn Client.take_acknowledgement(edit self) -> Receipt? {
 // A retry goes to every replica, since any of them may know of a later epoch. Complaints go to one
 // replica at a time, so that they seldom start rival switches.
 pub fn Client.time_out(edit self) -> List<Envelope> {
+  claim if old @has_given_up { result.is_empty() }
+
+  if @has_given_up { return [] }
   request = @pending else return []
   @progress.timeouts += 1
   @trip += 1
@@ -80,7 +92,15 @@ pub fn Client.time_out(edit self) -> List<Envelope> {
   sent
 }
 
+pub fn Client.give_up(edit self) {
+  require @pending is not none
+
+  @has_given_up = true
+}
+
 fn Client.send_afresh(edit self) -> List<Envelope> {
+  proved require not @has_given_up
+
   @progress = Progress {}
   request = @pending else return []
   @trip += 1
@@ -91,6 +111,8 @@ fn Client.send_afresh(edit self) -> List<Envelope> {
 }
 
 fn Client.count(edit self, receipt: Receipt) -> List<Envelope> {
+  proved require not @has_given_up
+
   if receipt.entry.request != @pending or receipt.epoch != @epoch { return [] }
   edit tally = @progress.tally else {
     @progress.tally = receipt

@@ -58,3 +58,11 @@ test "a late receipt doesn't answer the next request, even for the same operatio
   expect client.receive(late) == [] and client.take_acknowledgement() is none
   expect client.pending?.id == RequestId { client: 0, sequence: 2 }
 }
+
+test "a client that has given up ignores receipts, redirects and timeouts" {
+  var client = waiting_client(first_epoch)
+  client.give_up()
+  expect client.receive(:receipt(receipt_for(0, first_epoch, 0, [0, 1, 2]))) == []
+  expect client.receive(:redirect(majority_epoch)) == [] and client.time_out() == []
+  expect client.take_acknowledgement() is none
+}

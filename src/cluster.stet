@@ -71,6 +71,15 @@ pub type Cluster {
       }
     }
   }
+  // A client that has given up stays just as it was, and has no more requests acknowledged.
+  claim every method {
+    every id, node in old @clients {
+      if node.has_given_up {
+        identical(@clients[id], node)
+          and every receipt in @acknowledged[(old @acknowledged).size..] { receipt.client() != id }
+      }
+    }
+  }
   // No attempt to switch to a mode begins unless every replica lists it. A freeze that's on its
   // way stays so, and may be doubled, whatever becomes of the list.
   claim every method {
@@ -195,6 +204,12 @@ pub fn Cluster.submit(edit self, id: ClientId, operation: Operation) {
 pub fn Cluster.time_out(edit self, id: ClientId) {
   sent = @clients[id].time_out()
   @post(sent)
+}
+
+pub fn Cluster.give_up(edit self, id: ClientId) {
+  claim @clients[id].has_given_up
+
+  @clients[id].give_up()
 }
 
 // The operator needs no messages, and so reaches even a replica that's down or cut off.

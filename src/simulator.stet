@@ -125,7 +125,7 @@ fn Simulation.time_out(edit self, request: RequestId) {
   id = request.client
   if @nodes.clients[id].pending?.id != request { return }
   if @counts_timeouts(id) { @callers[id].timeouts += 1 }
-  if @callers[id].timeouts == max_timeouts { return }
+  if @callers[id].timeouts == max_timeouts { return @nodes.give_up(id) }
   @act(:client(id), (edit nodes) => nodes.time_out(id))
   @set_timer(id)
 }

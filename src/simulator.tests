@@ -820,6 +820,7 @@ fn overhear(plan: Workload) -> Twins {
     }
 
     for id, real in simulation.nodes.clients {
+      if real.has_given_up { twins.clients[id].give_up() }
       if twins.clients[id].pending is none and real.pending is some(request) {
         twins.note_from_client(twins.clients[id].submit(request.operation))
       }
