@@ -128,6 +128,20 @@ spec fn costs(switch: Switch, attempts: [Attempt]) -> Bool {
     }
 }
 
+spec fn was_over(switch: Switch, now: Int) -> Bool {
+  switch.start is some(start) and start.at <= now
+}
+
+// That's the new mode of the last switch above that was over, or else the first mode.
+spec fn leaves_current_mode(switch: Switch, above: [Switch], first_mode: Mode) -> Bool {
+  (switch.from == first_mode and above.all(other => not was_over(other, switch.began_at)))
+    or any at, last in above {
+      switch.from == last.to.mode
+        and was_over(last, switch.began_at)
+        and every later in at + 1..above.size { not was_over(above[later], switch.began_at) }
+    }
+}
+
 // The switches are in the order of their epochs, which is how histories were handed on.
 pub fn Ledger.switches(self) -> List<Switch> {
   claim every switch in result {
@@ -143,6 +157,11 @@ pub fn Ledger.switches(self) -> List<Switch> {
 
   // Each switch pays for its own attempts, and for no others.
   claim every switch in result { pays_for(switch, @attempts.values()) }
+
+  // A switch that never finished leaves the mode that the service had reached when it began.
+  claim every at, switch in result {
+    if switch.start is none { leaves_current_mode(switch, result[..at], @first_mode) }
+  }
 
   // No attempt goes unpaid for, even if it never led to a start.
   claim result.sum(switch => switch.attempts) == @attempts.size

@@ -601,6 +601,7 @@ test "a client tries until a request's 200th timeout, and after that does nothin
 type Timeline {
   sent: Map<Text, Int> = Map(),  // The requests go by their names in the report.
   first_frozen: Map<Epoch, Int> = Map(),
+  bound_for: Map<Epoch, Set<ReplicaId>> = Map(),  // These replicas froze for it, or started it.
   started: Map<Epoch, Int> = Map(),
 }
 
@@ -617,6 +618,7 @@ fn watch(plan: Workload) -> Timeline {
     for replica in simulation.nodes.replicas {
       if replica.promised != first {
         _ = seen.first_frozen.get_or_insert(replica.promised, next.at)
+        seen.bound_for.get_or_insert(replica.promised, Set()).add(replica.id)
       }
 
       if replica.served != first { _ = seen.started.get_or_insert(replica.served, next.at) }
@@ -875,29 +877,54 @@ fn cause_words(cause: Cause) -> Text {
   }
 }
 
-test "the report's causes and costs are those of the messages that the nodes sent" (
+// Replicas are told to lead, and most are cut off or crash as they try, so that the last switch
+// often never finishes. A client may bring a switch of its own, before or after that one begins.
+fn stranded_workload(seed: u32, replicas: FewReplicas) -> Text {
+  var rng = random.new(seed), text = "seed {seed}\nreplicas {replicas}\ndelay 2 3\n"
+  if rng.below(4) > 0 { text += "at {rng.below(40)} c0 get x times 3 every 60\n" }
+  for _ in 0..rng.between(1, 3) {
+    (at, leader) = (rng.below(120), "r{rng.between(1, replicas)}")
+    for _ in 0..rng.between(1, 3) { text += "at {at} lead {leader}\n" }
+    fault = ["crash {leader}", "partition {leader} r{rng.between(1, replicas)}"][rng.below(2)]
+    text += "at {at + rng.below(8)} {fault}\n"
+  }
+
+  each(text, with_mode_lines(text, seed, span: 120))
+}
+
+test "the report's modes, causes and costs are those of the messages that the nodes sent" (
   seed: u32,
   replicas: FewReplicas,
 ) {
-  plan = workload.parse(troubled_workload(seed, replicas))
-  heard = overhear(plan)
+  is_stranded = each(false, true)
+  plan = workload.parse(
+    if is_stranded { stranded_workload(seed, replicas) } else { troubled_workload(seed, replicas) }
+  )
+  (heard, seen) = (overhear(plan), watch(plan))
   sections = report.render(run(plan), plan.clients.keys(), lists_requests: false).split_text("\n\n")
   var left = heard.causes.keys().sorted_by(epoch => epoch.rank())
-  var from = Simulation(plan).nodes.replicas[0].served.mode
+  first = Simulation(plan).nodes.replicas[0].served
+  var above = List<Epoch>()
   for section in sections.filter(each => each.starts_with("Switch")) {
     [title, cause, handed, cost] = section.lines() else panic("a switch has four lines")
     shown = left.find_where(epoch => heard.inherited.has(epoch)) else left.size - 1
     to = left[shown]
-    expect title.contains(": {from.name} -> {to.mode.name},")
+    from = above.last_where(epoch => {
+      seen.started.has(to) or seen.started[epoch] <= seen.first_frozen[to]
+    }) else first
+
+    expect title.contains(": {from.mode.name} -> {to.mode.name},")
     expect cause == "  cause    {cause_words(heard.causes[to])}"
     expect handed == match heard.inherited.get(to) {
       some(size) => "  history  {size.with_noun("entry", "entries")} handed over"
+      none if 2 * seen.bound_for[to].size > replicas =>
+        "  history  none agreed, since too few replies reached r{to.leader + 1}"
       none => "  history  none agreed, for lack of a majority"
     }
 
     heard.expect_cost(cost, left[..shown + 1])
     left.remove_range(0, shown + 1)
-    from = to.mode
+    above.push(to)
   }
 
   expect left.is_empty()
