@@ -29,6 +29,8 @@ The first report begins:
 
 A switch may take several attempts. Its time, leader and cause all belong to the one that started the new mode, and the time is that of the attempt's first freeze. A switch that says `never finished` shows the attempt that would have won over the others.
 
+Such a switch starts from the new mode of the last listed switch that was over by the time shown for it, or in that very millisecond, and else from the run's first mode. If more than half of the replicas ever froze for its attempt, counting the leader, its history reads like `none agreed, since too few replies reached r2`. Otherwise it reads `none agreed, for lack of a majority`.
+
 A switch's cost is the time from that freeze until its leader starts the new mode; its freezes, replies, starts and redirects; the entries of history that those carried; and the requests that had to be sent again in the new mode. Attempts that failed count in a switch's messages, entries and retries, but not in its milliseconds. Its cost then ends like `, over 2 attempts, the first at 41 ms`, giving the earliest freeze among them all.
 
 A failed attempt is charged to the next switch in the order of epochs, which isn't always the next in time. So a replica that was cut off and missed a switch can add to that switch's cost long afterward, by trying to make the same switch itself. If any of a finished switch's attempts made its first freeze in a later millisecond than the one in which the leader started the new mode, the cost says so. It ends like `, over 2 attempts, the first at 41 ms, the last at 5079 ms`, giving the latest of their first freezes.
@@ -161,7 +163,8 @@ Switches:
 Costs and the limit:
 
 - Each recorded attempt that started its mode becomes a switch. A switch's leader, cause, time and end all come from one attempt (`Ledger.switches`).
-- A switch's messages, entries and retries are those recorded for that attempt, and for the failed ones just before it in the order of epochs. The time of its last attempt is the latest at which one of them began (`Ledger.switches`). The order of the switches, the mode that each one left and the time of its first attempt are only tested.
+- A switch's messages, entries and retries are those recorded for that attempt, and for the failed ones just before it in the order of epochs. The time of its last attempt is the latest at which one of them began (`Ledger.switches`). The order of the switches, the mode that a finished one left and the time of its first attempt are only tested.
+- A switch that never finished starts from the new mode of the last switch above it that was over by its time, or else from the first mode (`Ledger.switches`). The reason that it gives for not finishing is only tested.
 - The work of beginning an attempt, or of freezing for one, has a bound that doesn't depend on the history's length (`Replica.lead_switch`, `Replica.on_freeze`). That goes by Stet's model of steps. The time that a whole outage takes to simulate is only tested.
 - No workload is run, alone or in a comparison, if the requests that were read from it are over the limit, counting repeats (`parse`, `simulator.run`). That limits the number of requests, and not memory or time.
 

@@ -12,13 +12,14 @@ pub data Cost {
 
 pub data Start { at: Int, history_size: Int }
 
-// One switch, with the failed attempts that led up to it. Its epoch, cause and times are those of
-// the attempt with the latest epoch, and its cost is that of them all.
+// One switch, with the failed attempts that led up to it. Its cost is that of them all, and the
+// rest is that of the attempt with the latest epoch.
 pub data Switch {
   from: Mode,
   to: Epoch,
   cause: Cause,
   began_at: Int,
+  frozen: Int,    // This many replicas ever froze for it.
   start: Start?,  // This is none if the run ended first.
   attempts: Int,
   first_began_at: Int,  // This is the earliest freeze of any of the attempts.
@@ -30,6 +31,7 @@ type Attempt {
   epoch: Epoch,
   cause: Cause,
   began_at: Int,
+  frozen: Int = 1,  // Its leader freezes as it begins.
   start: Start? = none,
   cost: Cost = Cost {},
 }
@@ -73,6 +75,7 @@ pub fn Ledger.note_sent(edit self, now: Int, envelope: Envelope, from: Node, to:
 
   if from == to { return }
   if from is :replica(id) { @sent_by[id] += 1 }
+  if envelope is :to_replica(_, :frozen(reply)) { @attempts[reply.next].frozen += 1 }
   match purpose(envelope) {
     :service(epoch) => @traffic.increment(epoch.mode)
     :handover(epoch, entries) => {
@@ -95,11 +98,12 @@ pub fn Ledger.messages_in(self, mode: Mode) -> Int { @traffic.get(mode) else 0 }
 // The most messages that any one replica sent.
 pub fn Ledger.busiest(self) -> Int { @sent_by.max() else panic("a cluster has a replica") }
 
-// The switch's leader, cause and times are all this one attempt's.
+// The switch's leader, cause, times and count of frozen replicas are all this one attempt's.
 spec fn shows(switch: Switch, attempt: Attempt) -> Bool {
   switch.to == attempt.epoch
     and switch.cause == attempt.cause
     and switch.began_at == attempt.began_at
+    and switch.frozen == attempt.frozen
     and switch.start == attempt.start
 }
 
@@ -132,13 +136,13 @@ spec fn was_over(switch: Switch, now: Int) -> Bool {
   switch.start is some(start) and start.at <= now
 }
 
-// That's the new mode of the last switch above that was over, or else the first mode.
-spec fn leaves_current_mode(switch: Switch, above: [Switch], first_mode: Mode) -> Bool {
-  (switch.from == first_mode and above.all(other => not was_over(other, switch.began_at)))
-    or any at, last in above {
-      switch.from == last.to.mode
-        and was_over(last, switch.began_at)
-        and every later in at + 1..above.size { not was_over(above[later], switch.began_at) }
+// It's the new mode of the last of these switches that was over by then, or else the first mode.
+spec fn is_mode_at(mode: Mode, now: Int, switches: [Switch], first_mode: Mode) -> Bool {
+  (mode == first_mode and switches.all(switch => not was_over(switch, now)))
+    or any at, last in switches {
+      mode == last.to.mode
+        and was_over(last, now)
+        and every later in at + 1..switches.size { not was_over(switches[later], now) }
     }
 }
 
@@ -160,7 +164,9 @@ pub fn Ledger.switches(self) -> List<Switch> {
 
   // A switch that never finished leaves the mode that the service had reached when it began.
   claim every at, switch in result {
-    if switch.start is none { leaves_current_mode(switch, result[..at], @first_mode) }
+    if switch.start is none {
+      is_mode_at(switch.from, switch.began_at, result[..at], @first_mode)
+    }
   }
 
   // No attempt goes unpaid for, even if it never led to a start.
@@ -174,6 +180,15 @@ pub fn Ledger.switches(self) -> List<Switch> {
     invariant at < ranked.size or first == at
     invariant first == ranked.size or is_open_run(ranked, first, at)
 
+    // Only the last switch can be unfinished.
+    invariant every index, switch in switches {
+      switch.start is not none or (at == ranked.size and index == switches.size - 1)
+    }
+
+    invariant if switches.last() is some(last) and last.start is none {
+      is_mode_at(last.from, last.began_at, switches[..switches.size - 1], @first_mode)
+    }
+
     invariant every earlier in ranked[..at] {
       if earlier.start is not none {
         any switch in switches { shows(switch, earlier) }
@@ -182,6 +197,7 @@ pub fn Ledger.switches(self) -> List<Switch> {
 
     end = at + 1
     if attempt.start is none and end < ranked.size { continue }
+    if attempt.start is none { from = @mode_at(attempt.began_at, switches) }
     switch = combine(from, ranked[first..end])
     proof run_is_paid_for(switch, @attempts.values(), ranked, first, end)
     switches.push(switch)
@@ -190,6 +206,14 @@ pub fn Ledger.switches(self) -> List<Switch> {
   }
 
   switches
+}
+
+// A replica that's cut off may begin an attempt long before the switches that are listed above it.
+fn Ledger.mode_at(self, now: Int, switches: [Switch]) -> Mode {
+  claim is_mode_at(result, now, switches, @first_mode)
+
+  last = switches.last_where(switch => switch.start is some(start) and start.at <= now)
+  last?.to.mode else @first_mode
 }
 
 fn combine(from: Mode, attempts: [Attempt]) -> Switch {
@@ -211,6 +235,7 @@ fn combine(from: Mode, attempts: [Attempt]) -> Switch {
     to: last.epoch,
     cause: last.cause,
     began_at: last.began_at,
+    frozen: last.frozen,
     start: last.start,
     attempts: attempts.size,
     first_began_at,

@@ -1,6 +1,6 @@
 // Puts a finished simulation into words.
 import unicode
-import ./epochs { Mode }
+import ./epochs { Mode, ReplicaCount, majority_of }
 import ./history { Operation, Outcome, RequestId }
 import ./ledger { Switch }
 import ./messages { Cause }
@@ -11,7 +11,10 @@ import ./workload { replica_name }
 pub fn render(done: Simulation, names: [Text], lists_requests: Bool) -> Text {
   var sections = List<Text>()
   switches = done.costs.switches()
-  for index, switch in switches { sections.push(switch_section(index + 1, switch, names)) }
+  for index, switch in switches {
+    sections.push(switch_section(index + 1, switch, done.nodes.replicas.size, names))
+  }
+
   if lists_requests { sections.push(request_table(done, names)) }
   sections.push(mode_table(done))
   sections.push(record_table(done))
@@ -28,9 +31,12 @@ pub fn render(done: Simulation, names: [Text], lists_requests: Bool) -> Text {
   sections.join("\n")
 }
 
-fn switch_section(number: Int, switch: Switch, names: [Text]) -> Text {
+fn switch_section(number: Int, switch: Switch, replicas: ReplicaCount, names: [Text]) -> Text {
+  leader = replica_name(switch.to.leader)
   (handover, duration) = match switch.start {
     some(start) => ("{entries(start.history_size)} handed over", "{start.at - switch.began_at} ms")
+    none if switch.frozen >= majority_of(replicas) =>
+      ("none agreed, since too few replies reached {leader}", "never finished")
     none => ("none agreed, for lack of a majority", "never finished")
   }
 
@@ -45,7 +51,7 @@ fn switch_section(number: Int, switch: Switch, names: [Text]) -> Text {
   late = if has_late_attempt { ", the last at {switch.last_began_at} ms" } else { "" }
 
   "Switch {number} at {switch.began_at} ms: {switch.from.name} -> {switch.to.mode.name}, "
-    + "led by {replica_name(switch.to.leader)}\n"
+    + "led by {leader}\n"
     + "  cause    {cause_text(switch.cause, names)}\n"
     + "  history  {handover}\n"
     + "  cost     {duration}, {cost.messages.with_noun("message", "messages")}, "

@@ -236,6 +236,7 @@ test "a switch is charged for its time, its messages and its retries" {
       to: Epoch { number: 1, mode: :majority, leader: 1 },
       cause: :timeout(second),
       began_at: 141,
+      frozen: 2,
       start: Start { at: 147, history_size: 2 },
       attempts: 1,
       first_began_at: 141,
