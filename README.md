@@ -43,7 +43,7 @@ It exits with 0 if every request was acknowledged, 1 if some weren't, 2 for a ba
 
 A workload may have at most 10,000,000 requests divided by its number of replicas, rounded down and counting every repeat. That's 3,333,333 for three replicas. One with more is refused, at the line that takes it over.
 
-The whole run is kept in memory. At the limit that takes about 2 GB with 3 or 99 replicas, and 4 GB with one. `--requests`, a switch late in the run or millions of clients can each make it two or three times as much. After every switch each replica has its own copy of the whole history, so a long run with heavy loss is slow. An attempt that fails copies none.
+The whole run is kept in memory. At the limit that takes about 2 GB with 3 or 99 replicas, and 4 GB with one. `--requests`, a switch late in the run or millions of clients can each make it two or three times as much, and so can 100,000 clients at once on 99 replicas. After every switch each replica has its own copy of the whole history, so a long run with heavy loss is slow. An attempt that fails copies none.
 
 ## Workloads
 

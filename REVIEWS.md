@@ -1,5 +1,7 @@
 # Reviews
 
+Each review describes the commit that it names. Bugs 1 to 5 have since been fixed, and README.md now allows for the memory of bug 6.
+
 ## 2027-01-09, of 00f3bb7
 
 ### What was tried
