@@ -165,7 +165,7 @@ Costs and the limit:
 - Each recorded attempt that started its mode becomes a switch. A switch's leader, cause, time and end all come from one attempt (`Ledger.switches`).
 - A switch's messages, entries and retries are those recorded for that attempt, and for the failed ones just before it in the order of epochs. The time of its last attempt is the latest at which one of them began (`Ledger.switches`). The order of the switches, the mode that a finished one left and the time of its first attempt are only tested.
 - A switch that never finished starts from the new mode of the last switch above it that was over by its time, or else from the first mode (`Ledger.switches`). The reason that it gives for not finishing is only tested.
-- The work of beginning an attempt, or of freezing for one, has a bound that doesn't depend on the history's length (`Replica.lead_switch`, `Replica.on_freeze`). That goes by Stet's model of steps. The time that a whole outage takes to simulate is only tested.
+- A replica makes its reply to a freeze without copying its history (`Replica.frozen_reply`). That an outage is quick to simulate is only tested.
 - No workload is run, alone or in a comparison, if the requests that were read from it are over the limit, counting repeats (`parse`, `simulator.run`). That limits the number of requests, and not memory or time.
 
 The proofs don't cover:

@@ -1,5 +1,4 @@
 // The rules that a replica follows, in each mode and between them.
-import cost
 import ./backlog { Backlog, Work }
 import ./conduct
 import ./epochs { Epoch, Mode, ReplicaCount, ReplicaId }
@@ -225,9 +224,6 @@ fn Replica.on_present(edit self, replica: ReplicaId, epoch: Epoch, roll: Roll) -
 
 // The freeze goes to this replica too, so that even a lone replica's switch can be observed.
 fn Replica.lead_switch(edit self, abandoned: Epoch, cause: Cause) -> List<Envelope> {
-  // An outage may bring thousands of attempts, so their work mustn't grow with the history.
-  claim cost.steps() <= 100 * (@replicas + old @replies.size)
-
   mode = cause.next_mode(abandoned.mode, @modes) else return []
   next = abandoned.next(mode, @id)
   sent = @on_freeze(next)
@@ -235,14 +231,18 @@ fn Replica.lead_switch(edit self, abandoned: Epoch, cause: Cause) -> List<Envelo
 }
 
 fn Replica.on_freeze(edit self, next: Epoch) -> List<Envelope> {
-  claim cost.steps() <= 100 * (1 + old @replies.size)
-
   if not @promised.is_before(next) { return [] }
 
   @promised = next
   @replies.clear()
-  reply = FrozenReply { replica: @id, next, served: @served, history: @history }
-  [:to_replica(next.leader, :frozen(reply))]
+  [:to_replica(next.leader, :frozen(@frozen_reply()))]
+}
+
+fn Replica.frozen_reply(self) -> FrozenReply {
+  // An outage may bring thousands of attempts, so a reply mustn't copy the history.
+  claim never allocates
+
+  FrozenReply { replica: @id, next: @promised, served: @served, history: @history }
 }
 
 fn Replica.on_frozen(edit self, take reply: FrozenReply) -> List<Envelope> {

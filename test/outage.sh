@@ -17,7 +17,16 @@ limit=$((10 * ($(date +%s) - began + 1)))
 timeout $limit "$PROGRAM" outage > out || { echo "the outage didn't end well in $limit s"; exit 1; }
 grep -q 'over 12645 attempts' out || { echo "expected 12645 attempts: $(cat out)"; exit 1; }
 
-# A shorter one, with its whole report.
+# A replica that's cut off, and is told to lead over and over, ships nothing either.
+{
+  cat calm
+  echo 'at 14000000 partition r2'
+  seq -f 'at %.0f lead r2' 14000001 14010000
+} > stranded
+timeout $limit "$PROGRAM" stranded > out || { echo "leading didn't end well in $limit s"; exit 1; }
+grep -q ' 0 entries shipped.* over 10000 attempts' out || { echo "got: $(cat out)"; exit 1; }
+
+# A shorter outage, with its whole report.
 {
   echo 'at 0 ann add x 1 times 200000'
   printf 'at 2000000 crash r2\nat 2000000 crash r3\nat 2900000 restart r2\n'
