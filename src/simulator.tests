@@ -4,11 +4,50 @@ import ./client { Client }
 import ./epochs { Epoch, Mode, ReplicaCount }
 import ./ledger { Cost, Switch }
 import ./messages { Cause }
+import ./receipts { Receipt }
 import ./replica { Replica }
 import ./report
 import ./samples { first_epoch, mode_lists, with_lead_lines, with_mode_lines }
 
 fn simulate_text(text: Str) -> Simulation { run(workload.parse(text)) }
+
+// A run that hasn't begun, for a test to take through its events with `advance`.
+pub fn begin(plan: Workload) -> Simulation { Simulation(plan) }
+
+// A message that arrives isn't heard if its link was cut, or its recipient went down, on the way.
+pub type Occasion = line(Step) | arrival(Envelope, is_heard: Bool) | timeout(RequestId)
+
+// One event of a run, and what came of it.
+pub data Happening {
+  at: Int,
+  occasion: Occasion,
+  has_sent: Bool,               // Some node sent a message.
+  acknowledged: List<Receipt>,  // These acknowledgements are new.
+  next_at: Int?,                // This is when the next event is due, if there's one.
+}
+
+// Handles the next event, as `run` does. Returns none once the run is over.
+pub fn advance(edit simulation: Simulation) -> Happening? {
+  next = try simulation.agenda.pop(is_earlier)
+  occasion: Occasion = match next.event {
+    :step(step) => :line(step)
+    :arrival(from, ticket) => {
+      envelope = simulation.nodes.in_flight[ticket]
+      :arrival(envelope, simulation.links.connects(from, recipient(envelope)))
+    }
+    :timeout(request) => :timeout(request)
+  }
+
+  (tickets, answered) = (simulation.nodes.next_ticket, simulation.nodes.acknowledged.size)
+  simulation.handle(next)
+  Happening {
+    at: next.at,
+    occasion,
+    has_sent: simulation.nodes.next_ticket > tickets,
+    acknowledged: simulation.nodes.acknowledged[answered..],
+    next_at: simulation.agenda.peek()?.at,
+  }
+}
 
 // A workload as it is, and with a list of modes that keeps changing, each with and without
 // `lead` lines.
@@ -356,7 +395,7 @@ test "after a storm of faults, every request has been answered as one copy would
   for each in done.nodes.replicas { audit.expect_single_copy(each.history.entries) }
   started = done.costs.switches().filter(each => each.start is not none).map(each => each.to)
   used = receipts.map(each => each.epoch) + done.nodes.replicas.map(each => each.served)
-  first = Simulation(plan).nodes.replicas[0].served
+  first = begin(plan).nodes.replicas[0].served
   expect used.all(epoch => epoch == first or started.has(epoch))
 
   for i, earlier in done.timings {
@@ -389,12 +428,10 @@ test "whatever the network does, each try at a request costs a few messages for 
   seed: u32,
   replicas: ReplicaCount,
 ) {
-  var simulation = Simulation(noisy_workload(seed, replicas)), tries = 0
-  while simulation.agenda.pop(is_earlier) is some(next) {
-    (tickets, answered) = (simulation.nodes.next_ticket, simulation.timings.size)
-    simulation.handle(next)
-    is_clients_move = next.event is not :arrival(_, _) or simulation.timings.size > answered
-    if is_clients_move and simulation.nodes.next_ticket > tickets { tries += 1 }
+  var simulation = begin(noisy_workload(seed, replicas)), tries = 0
+  while advance(edit simulation) is some(event) {
+    is_clients_move = event.occasion is not :arrival(_, _) or not event.acknowledged.is_empty()
+    if is_clients_move and event.has_sent { tries += 1 }
     expect simulation.nodes.next_ticket <= tries * 6 * 4 * replicas
   }
 
@@ -430,17 +467,13 @@ fn lagging_workload(seed: u32) -> Text {
 type Load { messages: Int, histories: Int, attempts: Int }
 
 fn load_of(plan: Workload) -> Load {
-  var simulation = Simulation(plan), messages = 0, histories = 0
-  while simulation.agenda.pop(is_earlier) is some(next) {
-    if next.event is :arrival(_, ticket) {
-      messages += 1
-      envelope = simulation.nodes.in_flight[ticket]
-      if envelope is :to_replica(_, :frozen(_) | :start(_, _) | :catch_up(_, _, _, _)) {
-        histories += 1
-      }
+  var simulation = begin(plan), messages = 0, histories = 0
+  while advance(edit simulation) is some(event) {
+    :arrival(envelope, _) = event.occasion else continue
+    messages += 1
+    if envelope is :to_replica(_, :frozen(_) | :start(_, _) | :catch_up(_, _, _, _)) {
+      histories += 1
     }
-
-    simulation.handle(next)
   }
 
   expect simulation.is_complete()
@@ -465,26 +498,21 @@ test "a second copy never makes a replica ask for entries, or go through its bac
   seed: u32,
   replicas: FewReplicas,
 ) {
-  var simulation = Simulation(workload.parse(stormy_workload(seed, replicas) + "at 0 stall 20%"))
+  var simulation = begin(workload.parse(stormy_workload(seed, replicas) + "at 0 stall 20%"))
   var heard = List<Envelope>()
-  while simulation.agenda.pop(is_earlier) is some(next) {
-    if next.at > simulation.now {
-      for envelope in replace(edit heard, []) {
-        :to_replica(id, message) = envelope else continue
-        var twin = copy simulation.nodes.replicas[id]
-        for sent in twin.receive(message, next.at) {
-          expect sent is not :to_replica(_, :behind(_, _, _, _) | :request(_, _, _))
-          expect sent is not :to_replica(_, :forward(_, _)) or recipient(sent) != :replica(id)
-        }
+  while advance(edit simulation) is some(event) {
+    if event.occasion is :arrival(envelope, true) { heard.push(envelope) }
+    later = event.next_at else break
+    if later == event.at { continue }
+
+    for envelope in replace(edit heard, []) {
+      :to_replica(id, message) = envelope else continue
+      var twin = copy simulation.nodes.replicas[id]
+      for sent in twin.receive(message, later) {
+        expect sent is not :to_replica(_, :behind(_, _, _, _) | :request(_, _, _))
+        if sent is :to_replica(to, :forward(_, _)) { expect to != id }
       }
     }
-
-    if next.event is :arrival(from, ticket) {
-      envelope = simulation.nodes.in_flight[ticket]
-      if simulation.links.connects(from, recipient(envelope)) { heard.push(envelope) }
-    }
-
-    simulation.handle(next)
   }
 }
 
@@ -535,21 +563,24 @@ fn ends_in_reach(plan: Workload, client: ClientId) -> Bool {
   loss == 0 and 2 * reached > plan.replicas
 }
 
+// Every message stalls. With the longest delays, that may take most of the longest timeout.
+fn stalled_workload(seed: u32, replicas: FewReplicas) -> Workload {
+  plan = workload.parse("{divided_workload(seed, replicas)}at 0 stall 100%")
+  Workload { ..plan, most_delay: 60_000 }
+}
+
 // Few workloads keep a client waiting for long, so each request is taken to be at its last timeout
-// already. With the longest delays, a stalled message may take most of the longest timeout.
+// already.
 test "a client that's left in reach of a majority is answered, however long it has waited" (
   seed: u32,
   replicas: FewReplicas,
 ) {
-  slow = "{divided_workload(seed, replicas)}at 0 stall 100%".replace("delay 1 ", "delay 1 60000 #")
-  plan = workload.parse(if each(false, true) { slow } else { troubled_workload(seed, replicas) })
-  var simulation = Simulation(plan)
-  while simulation.agenda.pop(is_earlier) is some(next) {
+  plan = each(workload.parse(troubled_workload(seed, replicas)), stalled_workload(seed, replicas))
+  var simulation = begin(plan)
+  while advance(edit simulation) is not none {
     for edit caller in simulation.callers {
       caller.timeouts = max(caller.timeouts, max_timeouts - 1)
     }
-
-    simulation.handle(next)
   }
 
   for id, caller in simulation.callers {
@@ -576,25 +607,20 @@ test "a client tries until a request's 200th timeout, and after that does nothin
   seed: u32,
   replicas: FewReplicas,
 ) {
-  var simulation = Simulation(workload.parse(hopeless_workload(seed, replicas)))
+  var simulation = begin(workload.parse(hopeless_workload(seed, replicas)))
   var timeouts = Map<RequestId, Int>(), gone = Map<ClientId, Client>()
-  while simulation.agenda.pop(is_earlier) is some(next) {
-    (tickets, answered) = (simulation.nodes.next_ticket, simulation.nodes.acknowledged.size)
-    is_for_gone = next.event is :arrival(_, ticket)
-      and recipient(simulation.nodes.in_flight[ticket]) is :client(id)
-      and gone.has(id)
-    simulation.handle(next)
-    has_sent = simulation.nodes.next_ticket > tickets
+  while advance(edit simulation) is some(event) {
     clients = simulation.nodes.clients
-    if next.event is :timeout(request) and clients[request.client].pending?.id == request {
+    if event.occasion is :timeout(request) and clients[request.client].pending?.id == request {
       timeouts.increment(request)
-      expect has_sent == (timeouts[request] < 200)
-      if not has_sent { gone[request.client] = clients[request.client] }
+      expect event.has_sent == (timeouts[request] < 200)
+      if not event.has_sent { gone[request.client] = clients[request.client] }
     }
 
-    expect not (is_for_gone and has_sent)
+    is_for_gone = event.occasion is :arrival(:to_client(id, _), _) and gone.has(id)
+    expect not (is_for_gone and event.has_sent)
     expect gone.all((id, client) => clients[id] == client)
-    expect simulation.nodes.acknowledged[answered..].all(each => not gone.has(each.client()))
+    expect event.acknowledged.all(each => not gone.has(each.client()))
   }
 }
 
@@ -607,22 +633,21 @@ type Timeline {
 }
 
 fn watch(plan: Workload) -> Timeline {
-  var simulation = Simulation(plan), seen = Timeline {}
+  var simulation = begin(plan), seen = Timeline {}
   first = simulation.nodes.replicas[0].served
-  while simulation.agenda.pop(is_earlier) is some(next) {
-    simulation.handle(next)
+  while advance(edit simulation) is some(event) {
     for name, id in plan.clients {
       request = simulation.nodes.clients[id].pending else continue
-      _ = seen.sent.get_or_insert("{name}#{request.id.sequence}", next.at)
+      _ = seen.sent.get_or_insert("{name}#{request.id.sequence}", event.at)
     }
 
     for replica in simulation.nodes.replicas {
       if replica.promised != first {
-        _ = seen.first_frozen.get_or_insert(replica.promised, next.at)
+        _ = seen.first_frozen.get_or_insert(replica.promised, event.at)
         seen.bound_for.get_or_insert(replica.promised, Set()).add(replica.id)
       }
 
-      if replica.served != first { _ = seen.started.get_or_insert(replica.served, next.at) }
+      if replica.served != first { _ = seen.started.get_or_insert(replica.served, event.at) }
     }
   }
 
@@ -707,7 +732,7 @@ test "no attempt begins while its mode isn't listed, and the first mode is in th
 ) {
   text = troubled_workload(seed, replicas)
   plan = workload.parse(text)
-  expect Simulation(plan).nodes.replicas.all(node => listed_at(text, -1).has(node.served.mode.name))
+  expect begin(plan).nodes.replicas.all(node => listed_at(text, -1).has(node.served.mode.name))
   for epoch, at in watch(plan).first_frozen { expect listed_at(text, at).has(epoch.mode.name) }
 }
 
@@ -730,12 +755,12 @@ test "with no faults and no rival, the replica that's told to lead becomes the l
 ) {
   plan = workload.parse(calm_workload(seed, replicas))
   seen = watch(plan)
-  var simulation = Simulation(plan)
-  while simulation.agenda.pop(is_earlier) is some(next) {
+  var simulation = begin(plan)
+  loop {
     known = simulation.nodes.replicas.map(node => node.promised)
-    simulation.handle(next)
-    :step(:lead(id)) = next.event else continue
-    (tried, due) = (simulation.nodes.replicas[id].promised, next.at + 2 * plan.most_delay)
+    event = advance(edit simulation) else break
+    :line(:lead(id)) = event.occasion else continue
+    (tried, due) = (simulation.nodes.replicas[id].promised, event.at + 2 * plan.most_delay)
     has_rival = seen.first_frozen.any((other, at) => {
       other != tried and known[id].is_before(other) and at <= due
     })
@@ -800,26 +825,17 @@ fn Twins.note_from_client(edit self, envelopes: [Envelope]) {
 }
 
 fn overhear(plan: Workload) -> Twins {
-  var simulation = Simulation(plan)
+  var simulation = begin(plan)
   var twins = Twins { replicas: simulation.nodes.replicas, clients: simulation.nodes.clients }
-  while simulation.agenda.pop(is_earlier) is some(next) {
-    if next.event is :arrival(from, ticket) {
-      envelope = simulation.nodes.in_flight[ticket]
-      if simulation.links.connects(from, recipient(envelope)) { twins.hear(envelope, next.at) }
-    }
-
-    if next.event is :step(:modes(modes)) {
-      for edit twin in twins.replicas { twin.set_modes(modes) }
-    }
-
-    if next.event is :step(:lead(id)) and not simulation.links.is_down(id) {
-      twins.note_from_replica(id, twins.replicas[id].take_lead())
-    }
-
-    tickets = simulation.nodes.next_ticket
-    simulation.handle(next)
-    if next.event is :timeout(request) and simulation.nodes.next_ticket > tickets {
-      twins.note_from_client(twins.clients[request.client].time_out())
+  while advance(edit simulation) is some(event) {
+    match event.occasion {
+      :arrival(envelope, true) => twins.hear(envelope, event.at)
+      :line(:modes(modes)) => for edit twin in twins.replicas { twin.set_modes(modes) }
+      :line(:lead(id)) if not simulation.links.is_down(id) =>
+        twins.note_from_replica(id, twins.replicas[id].take_lead())
+      :timeout(request) if event.has_sent =>
+        twins.note_from_client(twins.clients[request.client].time_out())
+      else => {}
     }
 
     for id, real in simulation.nodes.clients {
@@ -904,7 +920,7 @@ test "the report's modes, causes and costs are those of the messages that the no
   (heard, seen) = (overhear(plan), watch(plan))
   sections = report.render(run(plan), plan.clients.keys(), lists_requests: false).split_text("\n\n")
   var left = heard.causes.keys().sorted_by(epoch => epoch.rank())
-  first = Simulation(plan).nodes.replicas[0].served
+  first = begin(plan).nodes.replicas[0].served
   var above = List<Epoch>()
   for section in sections.filter(each => each.starts_with("Switch")) {
     [title, cause, handed, cost] = section.lines() else panic("a switch has four lines")
