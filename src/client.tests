@@ -1,4 +1,6 @@
-import ./samples { add_one, chain_epoch, first_epoch, majority_epoch, receipt_for, request_from }
+import ./helpers/samples {
+  add_one, chain_epoch, first_epoch, majority_epoch, receipt_for, request_from,
+}
 
 fn waiting_client(epoch: Epoch) -> Client {
   var client = Client(0, 3, first_epoch)

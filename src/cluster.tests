@@ -1,9 +1,9 @@
 import random
-import ./audit
 import ./epochs { Mode }
+import ./helpers/audit
+import ./helpers/samples { add_one, no_chain, no_direct }
 import ./history { Action }
 import ./modes { all_modes, majority_only }
-import ./samples { add_one, no_chain, no_direct }
 
 fn Cluster.deliver_all(edit self, down: [Int] = []) {
   while @in_flight.keys().min() is some(ticket) {

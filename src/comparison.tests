@@ -1,6 +1,6 @@
 // Compares each row with the ordinary report of a workload whose text was edited to be that run.
 import random
-import ./samples { mode_lists, with_lead_lines, with_mode_lines }
+import ./helpers/samples { mode_lists, with_lead_lines, with_mode_lines }
 
 type FewReplicas = Int where 1 <= it <= 5
 

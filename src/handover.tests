@@ -1,4 +1,4 @@
-import ./samples { chain_epoch, first_epoch, history_of, majority_epoch }
+import ./helpers/samples { chain_epoch, first_epoch, history_of, majority_epoch }
 
 fn reply(replica: ReplicaId, served: Epoch, clients: [Size]) -> FrozenReply {
   FrozenReply { replica, next: majority_epoch, served, history: history_of(clients) }

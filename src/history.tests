@@ -1,4 +1,4 @@
-import ./audit
+import ./helpers/audit
 
 fn request(sequence: Size, action: Action) -> Request {
   Request { id: RequestId { client: 0, sequence }, operation: Operation { key: "stock", action } }

@@ -1,4 +1,4 @@
-import ./samples { chain_epoch, majority_epoch, receipt_for }
+import ./helpers/samples { chain_epoch, majority_epoch, receipt_for }
 
 test "the chain needs every signature, and the majority mode more than half" {
   expect not receipt_for(0, chain_epoch, 0, [0, 1, 2]).has_quorum(4)

@@ -1,9 +1,9 @@
 import ./epochs { Mode }
-import ./modes { all_modes }
-import ./samples {
+import ./helpers/samples {
   chain_epoch, first_epoch, history_of, majority_epoch, no_chain, no_direct, receipt_for,
   request_from,
 }
+import ./modes { all_modes }
 
 const window = 10
 const crowded = Cause.contention(request_from(0).id)

@@ -1,9 +1,9 @@
 // Reads the printed report of a generated workload, and compares it with what the workload asked
 // for.
 import random
-import ./audit
+import ./helpers/audit
+import ./helpers/samples { mode_lists, with_lead_lines, with_mode_lines }
 import ./history { Entry }
-import ./samples { mode_lists, with_lead_lines, with_mode_lines }
 
 type FewReplicas = Int where 1 <= it <= 5
 

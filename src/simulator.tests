@@ -1,13 +1,13 @@
 import random
-import ./audit
 import ./client { Client }
 import ./epochs { Epoch, Mode, ReplicaCount }
+import ./helpers/audit
+import ./helpers/samples { first_epoch, mode_lists, with_lead_lines, with_mode_lines }
 import ./ledger { Cost, Switch }
 import ./messages { Cause }
 import ./receipts { Receipt }
 import ./replica { Replica }
 import ./report
-import ./samples { first_epoch, mode_lists, with_lead_lines, with_mode_lines }
 
 fn simulate_text(text: Str) -> Simulation { run(workload.parse(text)) }
 

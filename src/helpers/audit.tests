@@ -1,6 +1,6 @@
 // The rules of NOTES.md, as slow checks that share no logic with the protocol.
-import ./cluster { Cluster }
-import ./history { Entry, Operation, Outcome }
+import ../cluster { Cluster }
+import ../history { Entry, Operation, Outcome }
 
 // Each replica that has moved on has every request that was acknowledged before, where it was.
 pub fn expect_positions_kept(nodes: Cluster) {

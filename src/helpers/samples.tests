@@ -1,9 +1,9 @@
 // Values that several modules' tests use.
 import random
-import ./epochs { Epoch, ReplicaCount, ReplicaId }
-import ./history { ClientId, Entry, History, Operation, Request, RequestId }
-import ./modes { Modes }
-import ./receipts { Receipt }
+import ../epochs { Epoch, ReplicaCount, ReplicaId }
+import ../history { ClientId, Entry, History, Operation, Request, RequestId }
+import ../modes { Modes }
+import ../receipts { Receipt }
 
 pub const no_chain = Modes { direct: true, chain: false }
 pub const no_direct = Modes { direct: false, chain: true }
