@@ -1,6 +1,7 @@
 import random
 import ./epochs { Mode }
 import ./helpers/audit
+import ./helpers/generators { FewReplicas }
 import ./helpers/samples { add_one, no_chain, no_direct }
 import ./history { Action }
 import ./modes { all_modes, majority_only }
@@ -61,8 +62,6 @@ test "half of the replicas acknowledge nothing" {
   nodes.settle(down: [0, 3])
   expect nodes.acknowledged == []
 }
-
-type FewReplicas = Int where 1 <= it <= 5
 
 const actions: List<Action> = [:get, :put(3), :add(1)]
 const lists: List<Modes> = [all_modes, no_chain, no_direct, majority_only]

@@ -1,8 +1,6 @@
 // Compares each row with the ordinary report of a workload whose text was edited to be that run.
 import random
-import ./helpers/samples { mode_lists, with_lead_lines, with_mode_lines }
-
-type FewReplicas = Int where 1 <= it <= 5
+import ./helpers/generators { FewReplicas, mode_lists, with_lead_lines, with_mode_lines }
 
 // A fault may be for good, so that switches go unfinished and requests unanswered.
 fn plain_workload(seed: u32, replicas: FewReplicas) -> Text {

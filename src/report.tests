@@ -2,10 +2,8 @@
 // for.
 import random
 import ./helpers/audit
-import ./helpers/samples { mode_lists, with_lead_lines, with_mode_lines }
+import ./helpers/generators { FewReplicas, mode_lists, with_lead_lines, with_mode_lines }
 import ./history { Entry }
-
-type FewReplicas = Int where 1 <= it <= 5
 
 // One line of the workload. Each client's are in the order of their times.
 type Wish { at: Int, words: Text, operation: Operation }

@@ -1,6 +1,5 @@
 // Values that several modules' tests use.
-import random
-import ../epochs { Epoch, ReplicaCount, ReplicaId }
+import ../epochs { Epoch, ReplicaId }
 import ../history { ClientId, Entry, History, Operation, Request, RequestId }
 import ../modes { Modes }
 import ../receipts { Receipt }
@@ -35,34 +34,4 @@ pub fn receipt_for(
   var receipt = Receipt(epoch, position, entry, signers[0])
   for signer in signers { receipt.sign(signer) }
   receipt
-}
-
-pub const mode_lists: List<Text> = [
-  "direct chain majority",
-  "direct majority",
-  "chain majority",
-  "majority",
-]
-
-// A setting of the modes, and up to a dozen changes in the first `span` ms. They're in no order,
-// and some come in the same millisecond, or closer together than a switch takes.
-pub fn with_mode_lines(text: Str, seed: u32, span: Int) -> Text {
-  var rng = random.new(u64(seed) + 1), lines = "modes {mode_lists[rng.below(4)]}\n{text}\n", at = 0
-  for _ in 0..rng.below(13) {
-    at = if rng.below(3) == 0 { at + rng.below(2) * rng.below(20) } else { rng.below(span) }
-    lines += "at {at} modes {mode_lists[rng.below(4)]}\n"
-  }
-
-  lines
-}
-
-// Up to eight `lead` lines in the first `span` ms, which bunch together in the same way.
-pub fn with_lead_lines(text: Str, seed: u32, replicas: ReplicaCount, span: Int) -> Text {
-  var rng = random.new(u64(seed) + 2), lines = "{text}\n", at = 0
-  for _ in 0..rng.between(1, 8) {
-    at = if rng.below(3) == 0 { at + rng.below(2) * rng.below(20) } else { rng.below(span) }
-    lines += "at {at} lead r{rng.between(1, replicas)}\n"
-  }
-
-  lines
 }
