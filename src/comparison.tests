@@ -1,5 +1,6 @@
 // Compares each row with the ordinary report of a workload whose text was edited to be that run.
 import random
+import ./helpers/faults { draw_fault }
 import ./helpers/generators { FewReplicas, mode_lists, with_lead_lines, with_mode_lines }
 
 // A fault may be for good, so that switches go unfinished and requests unanswered.
@@ -8,17 +9,13 @@ fn plain_workload(seed: u32, replicas: FewReplicas) -> Text {
   for name in ["ann", "bob", "cy"] {
     pace = rng.below(2) * rng.below(80)
     text += "at {rng.below(300)} {name} add x 1 times {rng.between(1, 20)} every {pace}\n"
-    replica = "r{rng.between(1, replicas)}"
-    (fault, repair) = match rng.below(4) {
-      0 => ("crash {replica}", "restart {replica}")
-      1 => ("partition {name} {replica}", "heal")
-      2 => ("duplicate {rng.below(100)}%", "duplicate 0%")
-      else => ("lose {rng.below(30)}%", "lose 0%")
-    }
-
-    at = rng.below(600)
-    text += "at {at} {fault}\n"
-    if rng.below(4) > 0 { text += "at {at + rng.below(600)} {repair}\n" }
+    fault = draw_fault(edit rng, replicas, [
+      :crash,
+      :partition([name]),
+      :mishap(:duplicate, 100),
+      :mishap(:lose, 30),
+    ])
+    text += fault.draw_lines(edit rng, strikes_before: 600, lasts_under: 600, for_good_one_in: 4)
   }
 
   text

@@ -2,6 +2,7 @@
 // for.
 import random
 import ./helpers/audit
+import ./helpers/faults { draw_fault, draw_replica }
 import ./helpers/generators { FewReplicas, mode_lists, with_lead_lines, with_mode_lines }
 import ./history { Entry }
 
@@ -43,16 +44,13 @@ fn random_script(seed: u32, replicas: FewReplicas) -> Script {
       script.wishes["{name}#{sequence}"] = wished
     }
 
-    replica = "r{rng.between(1, replicas)}"
-    (fault, repair) = match rng.below(3) {
-      0 => ("crash {replica}", "restart {replica}")
-      1 => ("partition {name} {replica}", "heal")
-      else => ("lose {rng.below(30)}%", "lose 0%")
-    }
-
-    begins = rng.below(600)
-    script.text += "at {begins} {fault}\n"
-    if rng.below(3) > 0 { script.text += "at {begins + rng.below(600)} {repair}\n" }
+    fault = draw_fault(edit rng, replicas, [:crash, :partition([name]), :mishap(:lose, 30)])
+    script.text += fault.draw_lines(
+      edit rng,
+      strikes_before: 600,
+      lasts_under: 600,
+      for_good_one_in: 3,
+    )
   }
 
   if each(false, true) { script.text = with_mode_lines(script.text, seed, span: 1000) }
@@ -194,7 +192,7 @@ fn random_spellings(seed: u32, replicas: FewReplicas) -> Spellings {
     }
 
     if moves_lead and rng.below(3) == 0 {
-      both.add("at {rng.below(30)} lead r{rng.between(1, replicas)}\n")
+      both.add("at {rng.below(30)} lead {draw_replica(edit rng, replicas)}\n")
     }
 
     if rng.below(3) == 0 {
@@ -215,7 +213,7 @@ fn random_spellings(seed: u32, replicas: FewReplicas) -> Spellings {
 }
 
 fn random_fault(edit rng: random.Rng, replicas: FewReplicas) -> Text {
-  replica = "r{rng.between(1, replicas)}"
+  replica = draw_replica(edit rng, replicas)
   match rng.below(6) {
     0 => "crash {replica}"
     1 => "restart {replica}"

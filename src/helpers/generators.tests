@@ -1,7 +1,8 @@
 // Generates workloads from a seed. Some of these call `each`, so a test tries all that they offer.
 import random
 import ../epochs { ReplicaCount }
-import ../workload { Workload }
+import ../workload { Mishap, Workload }
+import ./faults { Hazard, draw_fault, draw_replica }
 
 pub type FewReplicas = Int where 1 <= it <= 7
 
@@ -31,7 +32,7 @@ pub fn with_lead_lines(text: Str, seed: u32, replicas: ReplicaCount, span: Int) 
   var rng = random.new(u64(seed) + 2), lines = "{text}\n", at = 0
   for _ in 0..rng.between(1, 8) {
     at = if rng.below(3) == 0 { at + rng.below(2) * rng.below(20) } else { rng.below(span) }
-    lines += "at {at} lead r{rng.between(1, replicas)}\n"
+    lines += "at {at} lead {draw_replica(edit rng, replicas)}\n"
   }
 
   lines
@@ -66,19 +67,13 @@ pub fn stormy_workload(seed: u32, replicas: FewReplicas) -> Text {
   }
 
   for _ in 0..6 {
-    replica = "r{rng.between(1, replicas)}"
-    mishap = workload.Mishap.all[rng.below(3)].name
-    (fault, repair) = match rng.below(3) {
-      0 => ("crash {replica}", "restart {replica}")
-      1 => ("partition {replica} r{rng.between(1, replicas)} c{rng.below(4)}", "heal")
-      else => ("{mishap} {rng.below(40)}%", "{mishap} 0%")
-    }
-
-    at = rng.below(2200)
-    text += "at {at} {fault}\nat {at + rng.below(800)} {repair}\n"
+    others: List<Text> = [draw_replica(edit rng, replicas), "c{rng.below(4)}"]
+    mishap = Mishap.all[rng.below(3)]
+    fault = draw_fault(edit rng, replicas, [:crash, :partition(others), :mishap(mishap, 40)])
+    text += fault.draw_lines(edit rng, strikes_before: 2200, lasts_under: 800)
   }
 
-  for _ in 0..(replicas - 1) / 2 { text += "at 3000 crash r{rng.between(1, replicas)}\n" }
+  for _ in 0..(replicas - 1) / 2 { text += "at 3000 crash {draw_replica(edit rng, replicas)}\n" }
   text
 }
 
@@ -89,15 +84,10 @@ fn divided_workload(seed: u32, replicas: FewReplicas) -> Text {
   text += "at 0 stall {rng.below(2) * rng.below(40)}%\n"
   for client in 0..3 {
     text += "at {rng.below(1000)} c{client} add x 1 times {rng.between(1, 12)} every {rng.below(300)}\n"
-    cut_off = List.filled_by(rng.between(1, 3), _ => "r{rng.between(1, replicas)}")
-    (fault, repair) = match rng.below(4) {
-      0 => ("crash {cut_off[0]}", "restart {cut_off[0]}")
-      else => ("partition c{client} {cut_off.join(" ")}", "heal")
-    }
-
-    at = rng.below(1000)
-    text += "at {at} {fault}\n"
-    if rng.below(4) > 0 { text += "at {at + rng.below(3000)} {repair}\n" }
+    company = List.filled_by(rng.below(3), _ => draw_replica(edit rng, replicas))
+    cut_off = Hazard.partition(company + ["c{client}"])
+    fault = draw_fault(edit rng, replicas, [:crash, cut_off, cut_off, cut_off])
+    text += fault.draw_lines(edit rng, strikes_before: 1000, lasts_under: 3000, for_good_one_in: 4)
   }
 
   text
@@ -120,9 +110,10 @@ pub fn stranded_workload(seed: u32, replicas: FewReplicas) -> Text {
   var rng = random.new(seed), text = "seed {seed}\nreplicas {replicas}\ndelay 2 3\n"
   if rng.below(4) > 0 { text += "at {rng.below(40)} c0 get x times 3 every 60\n" }
   for _ in 0..rng.between(1, 3) {
-    (at, leader) = (rng.below(120), "r{rng.between(1, replicas)}")
+    (at, leader) = (rng.below(120), draw_replica(edit rng, replicas))
     for _ in 0..rng.between(1, 3) { text += "at {at} lead {leader}\n" }
-    fault = ["crash {leader}", "partition {leader} r{rng.between(1, replicas)}"][rng.below(2)]
+    fault =
+      ["crash {leader}", "partition {leader} {draw_replica(edit rng, replicas)}"][rng.below(2)]
     text += "at {at + rng.below(8)} {fault}\n"
   }
 
@@ -147,12 +138,12 @@ pub fn noisy_workload(seed: u32, replicas: ReplicaCount) -> Workload {
   var rng = random.new(seed), text = "seed {seed}\nreplicas {replicas}\n"
   span = 100 * (replicas + 3)
   for client in 0..rng.between(2, 5) { text += "at 0 c{client} add x 1 times 6\n" }
-  for mishap in workload.Mishap.all {
+  for mishap in Mishap.all {
     share = if mishap is :duplicate { rng.below(101) } else { rng.below(2) * rng.below(101) }
     text += "at {rng.below(span / 4)} {mishap.name} {share}%\nat {span} {mishap.name} 0%\n"
   }
 
-  replica = "r{rng.between(1, replicas)}"
+  replica = draw_replica(edit rng, replicas)
   text += "at {rng.below(span)} crash {replica}\nat {span} restart {replica}"
   workload.parse(each(variants(text, seed, replicas, span)))
 }
@@ -161,17 +152,12 @@ pub fn noisy_workload(seed: u32, replicas: ReplicaCount) -> Workload {
 pub fn lagging_workload(seed: u32) -> Text {
   var rng = random.new(seed)
   replicas = rng.between(3, 5)
-  replica = "r{rng.between(1, replicas)}"
-  (fault, repair) = match rng.below(2) {
-    0 => ("crash {replica}", "restart {replica}")
-    else => ("partition {replica}", "heal")
-  }
-
+  fault = draw_fault(edit rng, replicas, [:crash, :partition([])])
   var text = "seed {seed}\nreplicas {replicas}\nmodes {mode_lists[rng.below(4)]}\n"
   (down_at, back_at) = (rng.below(2) * 200, rng.between(300, 350))
-  text += "at {down_at} {fault}\nat {back_at} {repair}\n"
+  text += fault.lines(down_at, back_at)
   if rng.below(2) == 0 {
-    text += "at {back_at - 3} lead r{rng.between(1, replicas)}\n"
+    text += "at {back_at - 3} lead {draw_replica(edit rng, replicas)}\n"
   }
 
   text += "at 0 ann add x 1 times 40\n"
