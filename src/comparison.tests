@@ -2,6 +2,7 @@
 import random
 import ./helpers/faults { draw_fault }
 import ./helpers/generators { FewReplicas, mode_lists, with_lead_lines, with_mode_lines }
+import ./helpers/printed { number, report_of, waits_of }
 
 // A fault may be for good, so that switches go unfinished and requests unanswered.
 fn plain_workload(seed: u32, replicas: FewReplicas) -> Text {
@@ -21,43 +22,17 @@ fn plain_workload(seed: u32, replicas: FewReplicas) -> Text {
   text
 }
 
-fn number(word: Str) -> Int {
-  word.replace(",", "").to_int() else panic("the word isn't a number")
-}
-
 // What the ordinary report says, in a row's order. It has nothing on the busiest replica.
 type Reading { counts: List<Int>, waits: Text, is_complete: Bool }
 
-fn read_report(text: Str) -> Reading {
-  plan = workload.parse(text)
-  printed = report.render(simulator.run(plan), plan.clients.keys(), lists_requests: true)
-  var acknowledged = 0, wanted = 0, switches = 0, entries = 0, messages = 0, waits = List<Int>()
-  for line in printed.lines() {
-    match line.words().list() {
-      ["cost", _, _, sent, _, shipped, ..] => {
-        messages += number(sent)
-        entries += number(shipped)
-      }
-      ["direct" | "chain" | "majority", _, sent, ..] => messages += number(sent)
-      [_, _, "add", _, _, _, _, from, "ms", to, "ms"] => waits.push(number(to) - number(from))
-      [some_of, "of", all, _, "acknowledged,", "with", finished, _] => {
-        acknowledged = number(some_of)
-        wanted = number(all)
-        switches = number(finished)
-      }
-      else => {}
-    }
-  }
-
-  waits.sort()
+fn reading_of(text: Str) -> Reading {
+  shown = report_of(workload.parse(text), lists_requests: true)
+  entries = shown.switches.sum(switch => switch.entries)
+  messages = shown.switches.sum(switch => switch.messages) + shown.modes.sum(mode => mode.messages)
   Reading {
-    counts: [acknowledged, switches, entries, messages],
-    waits: if waits.last() is some(longest) {
-      "{waits[waits.size / 2]} ms {longest} ms"
-    } else {
-      ""
-    },
-    is_complete: acknowledged == wanted,
+    counts: [shown.totals.acknowledged, shown.totals.switches, entries, messages],
+    waits: waits_of(shown.requests),
+    is_complete: shown.totals.acknowledged == shown.totals.requests,
   }
 }
 
@@ -65,8 +40,8 @@ test "each row agrees with the ordinary report for that run" (seed: u32, replica
   unled = plain_workload(seed, replicas)
   plain = each(unled, with_lead_lines(unled, seed, replicas, span: 1000))
   written = each(plain, with_mode_lines(plain, seed, span: 1000))
-  var runs = mode_lists.map(list => (list, read_report("modes {list}\n{plain}")))
-  if written != plain { runs.push(("as written", read_report(written))) }
+  var runs = mode_lists.map(list => (list, reading_of("modes {list}\n{plain}")))
+  if written != plain { runs.push(("as written", reading_of(written))) }
 
   compared = run(workload.parse(written))
   rows = compared.text.lines()[1..]
@@ -90,7 +65,7 @@ test "any modes line brings a fifth row, even one that lists all three" {
 // Two of five replicas can ship their histories to each other, but can't start a mode.
 test "a switch that never finished counts in the entries and messages, but not in the switches" {
   text = "replicas 5\nat 0 partition r1 r2 ann\nat 0 ann add x 1"
-  reading = read_report(text)
+  reading = reading_of(text)
   expect reading.counts[1] == 0 and reading.counts[2] > 0
   expect run(workload.parse(text)).text.lines()[1].words().list()[3..7].map(number)
     == reading.counts

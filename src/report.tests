@@ -4,6 +4,7 @@ import random
 import ./helpers/audit
 import ./helpers/faults { draw_fault, draw_replica }
 import ./helpers/generators { FewReplicas, mode_lists, with_lead_lines, with_mode_lines }
+import ./helpers/printed { read_report, waits_of }
 import ./history { Entry }
 
 // One line of the workload. Each client's are in the order of their times.
@@ -61,41 +62,6 @@ fn random_script(seed: u32, replicas: FewReplicas) -> Script {
   script
 }
 
-// The rows of the table that has this first heading, each as its words.
-fn rows_of(printed: Str, heading: Str) -> List<List<Str>> {
-  section = printed.split_text("\n\n").first_where(each => each.starts_with(heading))
-    else panic("the table is missing")
-  section.lines()[1..].map(line => line.words().list())
-}
-
-type Row {
-  position: Int,
-  name: Text,
-  words: Text,
-  answer: Text,
-  mode: Text,
-  sent: Int,
-  answered: Int,
-}
-
-fn request_rows(printed: Str) -> List<Row> {
-  rows_of(printed, "position").map(cells => {
-    end = cells.size - 6
-    [answer, mode, sent, "ms", answered, "ms"] = cells[end..] else panic("a row has two times")
-    Row {
-      position: number(cells[0]),
-      name: cells[1],
-      words: cells[2..end].join(" "),
-      answer,
-      mode,
-      sent: number(sent),
-      answered: number(answered),
-    }
-  })
-}
-
-fn number(cell: Str) -> Int { cell.to_int() else panic("the cell isn't a number") }
-
 // The report, and the names of the requests that took effect, in order.
 fn Script.play(self) -> (Text, List<Text>) {
   plan = workload.parse(@text)
@@ -110,7 +76,7 @@ test "the printed answers and records are those of one copy that's given the wor
   replicas: FewReplicas,
 ) {
   script = random_script(seed, replicas)
-  (printed, applied) = script.play()
+  (output, applied) = script.play()
   expect Set.of(applied).size == applied.size
 
   var records = Map<Text, Int>(), answers = List<Text>()
@@ -122,16 +88,16 @@ test "the printed answers and records are those of one copy that's given the wor
     })
   }
 
-  rows = request_rows(printed)
+  shown = read_report(output)
+  rows = shown.requests
   for row in rows {
     expect row.name == applied[row.position - 1] and row.answer == answers[row.position - 1]
     expect row.words == script.wishes[row.name].words
   }
 
-  expect rows_of(printed, "record").map(cells => cells.join(" "))
-    == records.keys().sorted().map(key => "{key} {records[key]}")
-  expect printed.contains("\n{rows.size} of {script.wishes.size} requests acknowledged")
-  expect printed.contains("may still have changed") == (rows.size < script.wishes.size)
+  expect shown.records == records.keys().sorted().map(key => "{key} {records[key]}")
+  expect output.contains("\n{rows.size} of {script.wishes.size} requests acknowledged")
+  expect output.contains("may still have changed") == (rows.size < script.wishes.size)
 }
 
 test "the printed times follow the workload and the positions, and give each mode's waits" (
@@ -139,8 +105,8 @@ test "the printed times follow the workload and the positions, and give each mod
   replicas: FewReplicas,
 ) {
   script = random_script(seed, replicas)
-  printed = script.play().0
-  rows = request_rows(printed)
+  shown = read_report(script.play().0)
+  rows = shown.requests
   var free_at = Map<Text, Int>()
   for index, row in rows {
     client = row.name.cut('#').0
@@ -149,13 +115,9 @@ test "the printed times follow the workload and the positions, and give each mod
     expect rows[..index].all(above => above.position < row.position and above.sent < row.answered)
   }
 
-  for cells in rows_of(printed, "mode") {
-    waits = rows.filter(row => row.mode == cells[0]).map(row => row.answered - row.sent).sorted()
-    expect number(cells[1]) == waits.size
-    expect cells[3..].join(" ") == match waits.last() {
-      some(longest) => "{waits[waits.size / 2]} ms {longest} ms"
-      none => ""
-    }
+  for mode in shown.modes {
+    served = rows.filter(row => row.mode == mode.name)
+    expect mode.requests == served.size and mode.waits == waits_of(served)
   }
 }
 
@@ -166,8 +128,8 @@ test "the records are those of the latest epoch, though a cut-off replica has a 
     at 0 cy put orders 1
     at 0 ann put stock 9
     """
-  (printed, applied) = Script { text }.play()
-  expect applied == ["ann#1"] and rows_of(printed, "record") == [["stock", "9"]]
+  (output, applied) = Script { text }.play()
+  expect applied == ["ann#1"] and read_report(output).records == ["stock 9"]
 }
 
 // One workload in two spellings: with `times`, and with each repeat on a line of its own.

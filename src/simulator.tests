@@ -5,6 +5,7 @@ import ./helpers/generators {
   FewReplicas, SpareReplicas, calm_workload, crowded_outage, hopeless_workload, lagging_workload,
   noisy_workload, stalled_workload, stormy_workload, stranded_workload, troubled_workload, variants,
 }
+import ./helpers/printed { report_of }
 import ./helpers/samples { first_epoch }
 import ./ledger { Cost, Switch }
 import ./messages { Cause }
@@ -519,31 +520,15 @@ fn watch(plan: Workload) -> Timeline {
   seen
 }
 
-// A switch as a reader of the report sees it.
-type Listing { at: Int, ended_at: Int?, leader: Text, blamed: Text?, cost: Text }
-
-fn listed_switches(plan: Workload) -> List<Listing> {
-  printed = report.render(run(plan), plan.clients.keys(), lists_requests: false)
-  printed.split_text("\n\n").filter(section => section.starts_with("Switch")).map(section => {
-    [title, cause, _, cost] = section.lines() else panic("a switch has four lines")
-    ["Switch", _, "at", time, "ms:", _, "->", _, "led", "by", leader] =
-      title.words().list() else panic("a switch has a time and a leader")
-    at = time.to_int() else panic("the time is a number")
-    duration = cost.words().list()[1].to_int()
-    blamed = cause.words().first_where(word => word.has('#'))
-    Listing { at, ended_at: duration.map(ms => at + ms), leader, blamed, cost }
-  })
-}
-
 test "no switch is dated before its cause, or listed before one that was already over" (
   seed: u32,
   replicas: FewReplicas,
 ) {
   plan = workload.parse(troubled_workload(seed, replicas))
   sent = watch(plan).sent
-  listed = listed_switches(plan)
+  listed = report_of(plan).switches
   for index, switch in listed {
-    if switch.blamed is some(request) { expect sent[request] <= switch.at }
+    if switch.blamed() is some(request) { expect sent[request] <= switch.at }
     if switch.ended_at is some(end) { expect listed[..index].all(above => above.at < end) }
   }
 }
@@ -555,7 +540,7 @@ test "a switch's times are those at which the replicas froze and started" (
   plan = workload.parse(troubled_workload(seed, replicas))
   seen = watch(plan)
   var left = seen.first_frozen.keys().sorted_by(epoch => epoch.rank())
-  for switch in listed_switches(plan) {
+  for switch in report_of(plan).switches {
     shown = left.find_where(epoch => seen.started.has(epoch)) else left.size - 1
     expect switch.leader == "r{left[shown].leader + 1}"
     expect switch.at == seen.first_frozen[left[shown]]
@@ -627,11 +612,11 @@ test "with no faults and no rival, the replica that's told to lead becomes the l
 }
 
 test "rivals stay in the order of their handovers, even if their times are out of order" {
-  stalled = listed_switches(workload.parse("seed 605\nat 0 stall 40%\nat 0 ann add x 1"))
+  stalled = report_of(workload.parse("seed 605\nat 0 stall 40%\nat 0 ann add x 1")).switches
   expect stalled.map(switch => (switch.at, switch.ended_at)) == [(113, 120), (100, 158)]
 
   lost_leader = "delay 3 3\nat 0 partition bob r3\nat 0 bob get x\nat 100 crash r3"
-  abandoned = listed_switches(workload.parse("{lost_leader}\nat 500 ann add x 1"))
+  abandoned = report_of(workload.parse("{lost_leader}\nat 500 ann add x 1")).switches
   expect abandoned.map(switch => (switch.at, switch.ended_at)) == [(541, 547), (60, none)]
 }
 
@@ -757,36 +742,34 @@ test "the report's modes, causes and costs are those of the messages that the no
     if is_stranded { stranded_workload(seed, replicas) } else { troubled_workload(seed, replicas) }
   )
   (heard, seen) = (overhear(plan), watch(plan))
-  sections = report.render(run(plan), plan.clients.keys(), lists_requests: false).split_text("\n\n")
+  output = report_of(plan)
   var left = heard.causes.keys().sorted_by(epoch => epoch.rank())
   first = begin(plan).nodes.replicas[0].served
   var above = List<Epoch>()
-  for section in sections.filter(each => each.starts_with("Switch")) {
-    [title, cause, handed, cost] = section.lines() else panic("a switch has four lines")
+  for switch in output.switches {
     shown = left.find_where(epoch => heard.inherited.has(epoch)) else left.size - 1
     to = left[shown]
     from = above.last_where(epoch => {
       seen.started.has(to) or seen.started[epoch] <= seen.first_frozen[to]
     }) else first
 
-    expect title.contains(": {from.mode.name} -> {to.mode.name},")
-    expect cause == "  cause    {cause_words(heard.causes[to])}"
-    expect handed == match heard.inherited.get(to) {
-      some(size) => "  history  {size.with_noun("entry", "entries")} handed over"
+    expect switch.from == from.mode.name and switch.to == to.mode.name
+    expect switch.cause == cause_words(heard.causes[to])
+    expect switch.history == match heard.inherited.get(to) {
+      some(size) => "{size.with_noun("entry", "entries")} handed over"
       none if 2 * seen.bound_for[to].size > replicas =>
-        "  history  none agreed, since too few replies reached r{to.leader + 1}"
-      none => "  history  none agreed, for lack of a majority"
+        "none agreed, since too few replies reached r{to.leader + 1}"
+      none => "none agreed, for lack of a majority"
     }
 
-    heard.expect_cost(cost, left[..shown + 1])
+    heard.expect_cost(switch.cost, left[..shown + 1])
     left.remove_range(0, shown + 1)
     above.push(to)
   }
 
   expect left.is_empty()
-  modes = sections.first_where(each => each.starts_with("mode")) else panic("there's a mode table")
-  expect modes.lines()[1..].map(row => row.words().list()[2].to_int())
-    == Mode.all.map(mode => Int.of(heard.sent.count(each => service_mode(each) == mode)))
+  expect output.modes.map(row => row.messages)
+    == Mode.all.map(mode => Int(heard.sent.count(each => service_mode(each) == mode)))
 }
 
 test "a comparison's messages, and its busiest replica's, are those that the nodes sent" (
