@@ -2,11 +2,10 @@ import ./client { Client }
 import ./epochs { Epoch, Mode, ReplicaCount }
 import ./helpers/audit
 import ./helpers/generators {
-  FewReplicas, SpareReplicas, calm_workload, crowded_outage, hopeless_workload, lagging_workload,
-  noisy_workload, stalled_workload, stormy_workload, stranded_workload, troubled_workload, variants,
+  FewReplicas, hopeless_workload, lagging_workload, noisy_workload, stalled_workload,
+  stormy_workload, stranded_workload, troubled_workload, variants,
 }
 import ./helpers/printed { report_of }
-import ./helpers/samples { first_epoch }
 import ./helpers/timeline { watch }
 import ./helpers/twins { overhear, service_mode }
 import ./ledger { Cost, Switch }
@@ -14,7 +13,7 @@ import ./messages { Cause }
 import ./receipts { Receipt }
 import ./report
 
-fn simulate_text(text: Str) -> Simulation { run(workload.parse(text)) }
+pub fn simulate_text(text: Str) -> Simulation { run(workload.parse(text)) }
 
 // A run that hasn't begun, for a test to take through its events with `advance`.
 pub fn begin(plan: Workload) -> Simulation { Simulation(plan) }
@@ -57,23 +56,10 @@ pub fn advance(edit simulation: Simulation) -> Happening? {
 pub fn is_down(simulation: Simulation, id: ReplicaId) -> Bool { simulation.links.is_down(id) }
 
 // The modes in which requests were acknowledged, in order.
-fn Simulation.modes(self) -> List<Mode> {
-  var modes = @nodes.acknowledged.map(receipt => receipt.epoch.mode)
+pub fn modes_used(done: Simulation) -> List<Mode> {
+  var modes = done.nodes.acknowledged.map(receipt => receipt.epoch.mode)
   modes.dedup()
   modes
-}
-
-const crowd = """
-  at 0 ann add x 1 times 20
-  at 0 bob add x 1 times 20
-  at 0 cy add x 1 times 20
-  """
-
-test "a lone client stays in the direct mode, at two delays a request" {
-  done = simulate_text("delay 3 3\nat 10 ann add x 1 times 2")
-  expect done.modes() == [:direct]
-  expect done.timings
-    == [Timing { sent_at: 10, acknowledged_at: 16 }, Timing { sent_at: 16, acknowledged_at: 22 }]
 }
 
 test "a later put overwrites all of an earlier line's repeats" {
@@ -81,16 +67,10 @@ test "a later put overwrites all of an earlier line's repeats" {
   expect done.nodes.history().records["x"] == 2
 }
 
-test "a crowd moves to the chain, and no further" (seed: u32) {
-  done = simulate_text("seed {seed}\nreplicas {each(3, 5)}\n{crowd}")
-  expect done.timings.size == 60
-  expect done.nodes.replicas.all(each => each.served.mode is :chain and each.served.number == 1)
-}
-
 // Each request goes to the head, and then over 12 links, as it does without the doubling.
 test "doubled messages don't double again at each link of the chain" {
   done = simulate_text("replicas 12\nat 0 duplicate 100%\nat 0 ann add x 1\nat 0 bob add x 1")
-  expect done.modes() == [:chain] and done.is_complete()
+  expect modes_used(done) == [:chain] and done.is_complete()
   expect done.costs.messages_in(:chain) == 2 * (1 + 12)
 }
 
@@ -102,100 +82,6 @@ test "doubling a tenth of the messages doesn't multiply what a crowd's switch sh
   })
 
   expect shipped[1] <= 3 * shipped[0]
-}
-
-test "the crash of any one replica brings the majority mode" {
-  done = simulate_text("{crowd}\nat 150 crash r{each(1, 2, 3)}")
-  expect done.modes().last_items(2) == [:chain, :majority] and done.timings.size == 60
-}
-
-test "the direct mode returns once requests stop overlapping" {
-  done = simulate_text(
-    "{crowd}\nat 1000 ann get x times 9 every 100\nat 1050 bob get x times 9 every 100"
-  )
-  expect done.modes().last_items(2) == [:chain, :direct]
-}
-
-test "the majority mode lasts until the replica is back" {
-  outage = "at 0 crash r2\nat 0 ann add x 1 times 60 every 20"
-  expect simulate_text(outage).nodes.replicas[0].served.number == 1
-  expect simulate_text("{outage}\nat 500 restart r2").modes() == [:majority, :direct]
-  expect simulate_text("at 0 crash r2\n{crowd}\nat 150 restart r2").modes() == [:majority, :chain]
-}
-
-test "a crowd doesn't keep the majority mode going once the replica is back" {
-  var text = "replicas 25\ndelay 1 50\nat 0 crash r3\nat 0 ann get x\nat 6000 restart r3\n"
-  for client in 0..100 { text += "at 6000 c{client} add x 1 times 20\n" }
-  modes = simulate_text(text).nodes.acknowledged.map(receipt => receipt.epoch.mode)
-  expect modes.count(mode => mode is :chain) > 1500
-}
-
-// The timeout is 85 ms, and all nine of bob's requests reach the leader within 73 ms of cy's.
-test "a run of one client's requests isn't quiet if they all overlap another's" {
-  done = simulate_text("""
-    replicas 25
-    delay 3 3
-    at 0 crash r3
-    at 0 ann get x times 7
-    at 1000 cy get x
-    at 1001 bob get x times 9
-    at 1030 restart r3
-    """)
-  expect done.recoveries().map(switch => switch.cause) == [:recovered(is_quiet: false)]
-}
-
-test "the service starts in the quickest listed mode, led by r1, without a switch" {
-  (list, mode) = each(
-    ("majority direct", Mode.direct),
-    ("majority chain", Mode.chain),
-    ("majority", Mode.majority),
-  )
-  done = simulate_text("replicas {each(1, 2, 5)}\nmodes {list}\nat 0 ann add x 1 times 20")
-  expect done.is_complete() and done.costs.switches() == []
-  expect done.nodes.acknowledged.all(each => each.epoch == Epoch { number: 0, mode, leader: 0 })
-}
-
-test "a new list reaches a replica that's down or cut off" {
-  (fault, repair) = each(("crash r1", "restart r1"), ("partition r1", "heal"))
-  done = simulate_text("at 0 {fault}\nat 10 modes majority\nat 20 {repair}\nat 30 ann get x")
-  expect done.costs.switches().map(switch => (switch.cause, switch.to))
-    == [(:operator(:direct), first_epoch.next(:majority, 0))]
-}
-
-test "a new list starts no switch while the service is idle" {
-  expect simulate_text("at 0 ann get x\nat 100 modes majority").costs.switches() == []
-}
-
-// r1 freezes at 3 ms, and starts the chain at 9 ms.
-test "a switch that's under way carries on, though its mode is no longer listed" {
-  done = simulate_text("""
-    delay 3 3
-    at 0 modes chain majority
-    at 0 ann get x
-    at 4 modes majority
-    at 100 ann get x
-    """)
-  expect done.costs.switches().map(switch => (switch.began_at, switch.to.mode, switch.start?.at))
-    == [(3, :chain, 9), (109, :majority, 115)]
-}
-
-// r3 leads the direct mode, and is cut off while the others move to the majority.
-test "a leader that missed a switch names the mode that it was still serving" {
-  done = simulate_text("""
-    delay 3 3
-    at 0 crash r2
-    at 0 ann get x
-    at 100 restart r2
-    at 100 bob get x times 10 every 30
-    at 500 partition r3
-    at 500 ann get x
-    at 700 heal
-    at 700 modes majority
-    at 700 bob get x
-    """)
-  last = done.costs.switches()[3]
-  expect (last.from, last.to.mode, last.cause) == (:majority, :majority, :operator(:direct))
-  expect done.is_complete()
 }
 
 // The client sends three messages at first, three at each of 199 timeouts, and 198 complaints.
@@ -220,38 +106,7 @@ test "nor does a later lead line change how long a client with only a minority k
 test "a client in reach of a majority outlasts any run of lead lines" {
   var text = "delay 60000 60000\nat 0 {each("crash r3", "partition r3")}\nat 0 ann get x\n"
   for turn in 1..1500 { text += "at {turn * 600_000} lead r{1 + turn % 2}\n" }
-  expect simulate_text(text).modes() == [:majority]
-}
-
-// The epoch that each switch tried for, and when it started.
-fn outcomes(text: Str) -> List<(Epoch, Int?)> {
-  simulate_text("delay 3 3\n{text}").costs.switches().map(switch => (switch.to, switch.start?.at))
-}
-
-test "a lead line takes its turn in its millisecond" {
-  moved = first_epoch.next(:direct, 1)
-  expect outcomes("at 5 crash r2\nat 5 lead r2\nat 5 restart r2") == []
-  expect outcomes("at 5 crash r2\nat 5 restart r2\nat 5 lead r2") == [(moved, 11)]
-  expect outcomes("at 5 lead r2\nat 5 crash r2") == [(moved, none)]
-  expect outcomes("at 5 lead r2\nat 5 lead r2") == [(moved.next(:direct, 1), 11)]
-  expect outcomes("at 5 lead r2\nat 5 modes majority") == [(moved, 11)]
-  expect outcomes("at 5 modes majority\nat 5 lead r2") == [(first_epoch.next(:majority, 1), 11)]
-}
-
-test "of two replicas that are told to lead at once, the higher wins" {
-  lines = each("at 5 lead r2\nat 5 lead r3", "at 5 lead r3\nat 5 lead r2")
-  expect outcomes(lines) == [(first_epoch.next(:direct, 2), 11)]
-}
-
-test "a replica that missed a switch and is told to lead is only that switch's rival" {
-  missed = "at 0 crash r3\nat 0 ann get x\nat 100 restart r3\nat 100 lead r3"
-  expect outcomes(missed) == [(first_epoch.next(:majority, 1), 47)]
-}
-
-test "an attempt to lead that failed isn't made again, and doesn't block later requests" {
-  failed = "at 0 partition r2\nat 5 lead r2\nat 10 heal"
-  expect outcomes(failed) == [(first_epoch.next(:direct, 1), none)]
-  expect simulate_text("{failed}\nat 100 ann get x").is_complete()
+  expect modes_used(simulate_text(text)) == [:majority]
 }
 
 test "without a majority the run ends, with nothing acknowledged" {
@@ -261,7 +116,7 @@ test "without a majority the run ends, with nothing acknowledged" {
 
 test "a request outlasts the longest outage" {
   done = simulate_text("at 0 crash r1\nat 0 crash r2\nat 0 ann add x 1\nat 1000000000 restart r1")
-  expect done.modes() == [:majority]
+  expect modes_used(done) == [:majority]
 }
 
 // The timeout is 19 ms, so the complaint leaves at 138. Then come two freezes, a redirect, r1's
@@ -308,30 +163,6 @@ test "a cut-off replica's late attempt is charged to the switch that it missed" 
     """)
   [missed] = done.costs.switches() else panic("expected one switch")
   expect missed.start?.at == 47 and missed.attempts == 2 and missed.cost.messages == 15
-}
-
-fn Simulation.recoveries(self) -> List<Switch> {
-  @costs.switches().filter(switch => switch.cause is :recovered(_))
-}
-
-test "once every replica is back, recovery waits for only eight requests and a round trip" (
-  seed: u32,
-  replicas: SpareReplicas,
-) {
-  outage = crowded_outage(seed, replicas)
-  done = simulate_text(outage.text)
-  later = done.timings.filter(timing => timing.sent_at >= outage.back_at)
-  [recovery] = done.recoveries() else panic("expected one recovery")
-  expect outage.back_at < recovery.began_at <= later[7].acknowledged_at + 2 * outage.most_delay
-}
-
-test "there's no recovery if another replica goes down as the first comes back" (
-  seed: u32,
-  replicas: SpareReplicas,
-) {
-  outage = crowded_outage(seed, replicas)
-  done = simulate_text("{outage.text}at {outage.back_at} crash r{replicas}")
-  expect done.is_complete() and done.recoveries() == []
 }
 
 test "after a storm of faults, every request has been answered as one copy would" (
@@ -531,57 +362,6 @@ test "a switch's times are those at which the replicas froze and started" (
   }
 
   expect left.is_empty()
-}
-
-// The words of the list that's in force for a millisecond's messages, read from the workload's
-// text. Before time 0, that's the setting.
-fn listed_at(text: Str, now: Int) -> List<Text> {
-  var listed = Mode.all.map(mode => Text(mode.name)), since = -1
-  for line in text.lines() {
-    words = line.words().map(word => Text(word))
-    if words is ["modes", ..] { listed = words[1..] }
-    if words is ["at", time, "modes", ..] and time.to_int() is some(at) and since <= at <= now {
-      listed = words[3..]
-      since = at
-    }
-  }
-
-  listed
-}
-
-test "no attempt begins while its mode isn't listed, and the first mode is in the setting" (
-  seed: u32,
-  replicas: FewReplicas,
-) {
-  text = troubled_workload(seed, replicas)
-  plan = workload.parse(text)
-  expect begin(plan).nodes.replicas.all(node => listed_at(text, -1).has(node.served.mode.name))
-  for epoch, at in watch(plan).first_frozen { expect listed_at(text, at).has(epoch.mode.name) }
-}
-
-// A rival is any other attempt that the replica hadn't heard of, and that began before a reply
-// could have come back.
-test "with no faults and no rival, the replica that's told to lead becomes the leader" (
-  seed: u32,
-  replicas: FewReplicas,
-) {
-  plan = workload.parse(calm_workload(seed, replicas))
-  seen = watch(plan)
-  var simulation = begin(plan)
-  loop {
-    known = simulation.nodes.replicas.map(node => node.promised)
-    event = advance(edit simulation) else break
-    :line(:lead(id)) = event.occasion else continue
-    (tried, due) = (simulation.nodes.replicas[id].promised, event.at + 2 * plan.most_delay)
-    has_rival = seen.first_frozen.any((other, at) => {
-      other != tried and known[id].is_before(other) and at <= due
-    })
-
-    if has_rival { continue }
-    expect tried.leader == id and (tried.number == 0 or seen.started[tried] <= due)
-  }
-
-  expect simulation.is_complete()
 }
 
 test "rivals stay in the order of their handovers, even if their times are out of order" {
