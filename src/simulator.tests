@@ -1,9 +1,7 @@
-import ./client { Client }
 import ./epochs { Epoch, Mode, ReplicaCount }
 import ./helpers/audit
 import ./helpers/generators {
-  FewReplicas, hopeless_workload, lagging_workload, noisy_workload, stalled_workload,
-  stormy_workload, stranded_workload, troubled_workload, variants,
+  FewReplicas, stormy_workload, stranded_workload, troubled_workload, variants,
 }
 import ./helpers/printed { report_of }
 import ./helpers/timeline { watch }
@@ -55,6 +53,15 @@ pub fn advance(edit simulation: Simulation) -> Happening? {
 
 pub fn is_down(simulation: Simulation, id: ReplicaId) -> Bool { simulation.links.is_down(id) }
 
+pub fn has_queued(simulation: Simulation, id: ClientId) -> Bool {
+  not simulation.callers[id].queue.is_empty()
+}
+
+// Has every client give up at the next timeout that counts.
+pub fn skip_to_last_timeout(edit simulation: Simulation) {
+  for edit caller in simulation.callers { caller.timeouts = max(caller.timeouts, max_timeouts - 1) }
+}
+
 // The modes in which requests were acknowledged, in order.
 pub fn modes_used(done: Simulation) -> List<Mode> {
   var modes = done.nodes.acknowledged.map(receipt => receipt.epoch.mode)
@@ -65,58 +72,6 @@ pub fn modes_used(done: Simulation) -> List<Mode> {
 test "a later put overwrites all of an earlier line's repeats" {
   done = simulate_text("at 0 ann put x 1 times 2\nat 0 ann put x 2")
   expect done.nodes.history().records["x"] == 2
-}
-
-// Each request goes to the head, and then over 12 links, as it does without the doubling.
-test "doubled messages don't double again at each link of the chain" {
-  done = simulate_text("replicas 12\nat 0 duplicate 100%\nat 0 ann add x 1\nat 0 bob add x 1")
-  expect modes_used(done) == [:chain] and done.is_complete()
-  expect done.costs.messages_in(:chain) == 2 * (1 + 12)
-}
-
-test "doubling a tenth of the messages doesn't multiply what a crowd's switch ships" {
-  var text = "at 0 crash r3\nat 900 restart r3\n"
-  for client in 0..200 { text += "at 0 c{client} add x 1 times 100\n" }
-  shipped = ["0%", "10%"].map(share => {
-    simulate_text("at 0 duplicate {share}\n{text}").costs.switches()[1].cost.entries
-  })
-
-  expect shipped[1] <= 3 * shipped[0]
-}
-
-// The client sends three messages at first, three at each of 199 timeouts, and 198 complaints.
-test "a new list isn't a fault, and so doesn't keep a client from giving up" {
-  done = simulate_text("at 0 partition ann\nat 0 ann get x\nat 1000000000 modes majority")
-  expect done.costs.messages_in(:direct) == 798
-}
-
-test "a lead line isn't a fault either" {
-  fault = each("partition ann", "lose 100%")
-  done = simulate_text("at 0 {fault}\nat 0 ann get x\nat 1000000000 lead r2")
-  expect done.costs.messages_in(:direct) == 798
-}
-
-test "nor does a later lead line change how long a client with only a minority keeps trying" {
-  text = "replicas 4\nat 0 {each("partition ann r1 r2", "crash r3\nat 0 crash r4")}\nat 0 ann get x"
-  expect simulate_text("{text}\nat 1000000000 lead r3").costs.messages_in(:majority)
-    == simulate_text(text).costs.messages_in(:majority)
-}
-
-// Only a complaint can end the direct mode here, and each move of the lead makes ann's out of date.
-test "a client in reach of a majority outlasts any run of lead lines" {
-  var text = "delay 60000 60000\nat 0 {each("crash r3", "partition r3")}\nat 0 ann get x\n"
-  for turn in 1..1500 { text += "at {turn * 600_000} lead r{1 + turn % 2}\n" }
-  expect modes_used(simulate_text(text)) == [:majority]
-}
-
-test "without a majority the run ends, with nothing acknowledged" {
-  done = simulate_text("at 0 {each("partition ann r1", "lose 100%")}\nat 0 ann add x 1 times 2")
-  expect done.requests == 2 and done.timings == []
-}
-
-test "a request outlasts the longest outage" {
-  done = simulate_text("at 0 crash r1\nat 0 crash r2\nat 0 ann add x 1\nat 1000000000 restart r1")
-  expect modes_used(done) == [:majority]
 }
 
 // The timeout is 19 ms, so the complaint leaves at 138. Then come two freezes, a redirect, r1's
@@ -186,141 +141,6 @@ test "after a storm of faults, every request has been answered as one copy would
         expect receipts[i].position < receipts[j].position
       }
     }
-  }
-}
-
-// A try takes at most six rounds of messages: three to switch, and three to be served. One doubled
-// message may get two answers, each doubled in turn, so a round has up to four for each replica.
-test "whatever the network does, each try at a request costs a few messages for each replica" (
-  seed: u32,
-  replicas: ReplicaCount,
-) {
-  var simulation = begin(noisy_workload(seed, replicas)), tries = 0
-  while advance(edit simulation) is some(event) {
-    is_clients_move = event.occasion is not :arrival(_, _) or not event.acknowledged.is_empty()
-    if is_clients_move and event.has_sent { tries += 1 }
-    expect simulation.nodes.next_ticket <= tries * 6 * 4 * replicas
-  }
-
-  expect simulation.is_complete()
-}
-
-type Percent = Int where 1 <= it <= 100
-
-// What a run's time and memory go on: the messages that arrive, second copies included, and those
-// among them that carry a history or part of one.
-type Load { messages: Int, histories: Int, attempts: Int }
-
-fn load_of(plan: Workload) -> Load {
-  var simulation = begin(plan), messages = 0, histories = 0
-  while advance(edit simulation) is some(event) {
-    :arrival(envelope, _) = event.occasion else continue
-    messages += 1
-    if envelope is :to_replica(_, :frozen(_) | :start(_, _) | :catch_up(_, _, _, _)) {
-      histories += 1
-    }
-  }
-
-  expect simulation.is_complete()
-  Load { messages, histories, attempts: simulation.costs.switches().sum(each => each.attempts) }
-}
-
-// An attempt has a reply and a start for each replica, and either may be doubled. Catching up is
-// allowed as much as one more. The two runs draw different delays, so their attempts may differ.
-test "however many messages are doubled, a crowd's run has only a few histories for each attempt" (
-  seed: u32,
-  share: Percent,
-) {
-  text = lagging_workload(seed)
-  plan = workload.parse("{text}at 0 duplicate {share}%")
-  doubled = load_of(plan)
-  expect doubled.histories <= 4 * plan.replicas * (doubled.attempts + 1)
-  expect doubled.messages <= 4 * load_of(workload.parse(text)).messages
-}
-
-// Gives each replica, in a later millisecond, a second copy of all that reached it in one.
-test "a second copy never makes a replica ask for entries, or go through its backlog again" (
-  seed: u32,
-  replicas: FewReplicas,
-) {
-  var simulation = begin(workload.parse(stormy_workload(seed, replicas) + "at 0 stall 20%"))
-  var heard = List<Envelope>()
-  while advance(edit simulation) is some(event) {
-    if event.occasion is :arrival(envelope, true) { heard.push(envelope) }
-    later = event.next_at else break
-    if later == event.at { continue }
-
-    for envelope in replace(edit heard, []) {
-      :to_replica(id, message) = envelope else continue
-      var twin = copy simulation.nodes.replicas[id]
-      for sent in twin.receive(message, later) {
-        expect sent is not :to_replica(_, :behind(_, _, _, _) | :request(_, _, _))
-        if sent is :to_replica(to, :forward(_, _)) { expect to != id }
-      }
-    }
-  }
-}
-
-// Whether the faults leave this client in reach of a majority, with nothing being lost.
-fn ends_in_reach(plan: Workload, client: ClientId) -> Bool {
-  var is_up = List.filled(plan.replicas, true), apart = List<Node>(), loss = 0
-  for (_, step) in plan.steps.sorted_by(((at, _)) => at) {
-    match step {
-      :fault(:crash(id)) => is_up[id] = false
-      :fault(:restart(id)) => is_up[id] = true
-      :fault(:partition(nodes)) => apart = nodes
-      :fault(:percent(:lose, percent)) => loss = percent
-      else => {}
-    }
-  }
-
-  var reached = 0
-  for id, up in is_up {
-    if up and apart.has(:replica(id)) == apart.has(:client(client)) { reached += 1 }
-  }
-
-  loss == 0 and 2 * reached > plan.replicas
-}
-
-// Few workloads keep a client waiting for long, so each request is taken to be at its last timeout
-// already.
-test "a client that's left in reach of a majority is answered, however long it has waited" (
-  seed: u32,
-  replicas: FewReplicas,
-) {
-  plan = each(workload.parse(troubled_workload(seed, replicas)), stalled_workload(seed, replicas))
-  var simulation = begin(plan)
-  while advance(edit simulation) is not none {
-    for edit caller in simulation.callers {
-      caller.timeouts = max(caller.timeouts, max_timeouts - 1)
-    }
-  }
-
-  for id, caller in simulation.callers {
-    if ends_in_reach(plan, id) {
-      expect simulation.nodes.clients[id].pending is none and caller.queue.is_empty()
-    }
-  }
-}
-
-test "a client tries until a request's 200th timeout, and after that does nothing at all" (
-  seed: u32,
-  replicas: FewReplicas,
-) {
-  var simulation = begin(workload.parse(hopeless_workload(seed, replicas)))
-  var timeouts = Map<RequestId, Int>(), gone = Map<ClientId, Client>()
-  while advance(edit simulation) is some(event) {
-    clients = simulation.nodes.clients
-    if event.occasion is :timeout(request) and clients[request.client].pending?.id == request {
-      timeouts.increment(request)
-      expect event.has_sent == (timeouts[request] < 200)
-      if not event.has_sent { gone[request.client] = clients[request.client] }
-    }
-
-    is_for_gone = event.occasion is :arrival(:to_client(id, _), _) and gone.has(id)
-    expect not (is_for_gone and event.has_sent)
-    expect gone.all((id, client) => clients[id] == client)
-    expect event.acknowledged.all(each => not gone.has(each.client()))
   }
 }
 
