@@ -6,11 +6,21 @@ const storm: Str = embed "../workloads/storm.txt"
 const maintenance: Str = embed "../workloads/maintenance.txt"
 const leader_maintenance: Str = embed "../workloads/leader_maintenance.txt"
 
-fn with_tool(scene: fn()) {
+with scenarios
+
+// The machine has the sample workloads `day` and `storm`.
+pub fn with_tool(scene: fn()) {
   scenarios.run(main, autostart: false, files: [("day", day), ("storm", storm)], scene)
 }
 
-test "a report has the switches, the requests, the modes and the records" with scenarios {
+// Given this workload on standard input, the tool prints just this, and no error.
+pub fn expect_report(input: Str, stdout: Str, options: Str = "", exit_code: u8 = 0) {
+  with_tool(() => {
+    expect run_command(options, input: input) == CommandResult { exit_code, stdout }
+  })
+}
+
+test "a report has the switches, the requests, the modes and the records" {
   input = "delay 3 3\nat 0 ann add x 1 times 2 every 100\nat 50 crash r3"
   stdout = """
     Switch 1 at 141 ms: direct -> majority, led by r2
@@ -33,13 +43,10 @@ test "a report has the switches, the requests, the modes and the records" with s
     2 of 2 requests acknowledged, with 1 switch.
 
     """
-  with_tool(() => {
-    expect run_command("--requests", input: input) == CommandResult { stdout }
-  })
+  expect_report(input, stdout, "--requests")
 }
 
-test "a switch is dated by its own attempt, and not by a rival that was cut off earlier"
-    with scenarios {
+test "a switch is dated by its own attempt, and not by a rival that was cut off earlier" {
   input = """
     delay 3 3
     at 0 partition bob r2
@@ -77,13 +84,10 @@ test "a switch is dated by its own attempt, and not by a rival that was cut off 
     6 of 6 requests acknowledged, with 2 switches.
 
     """
-  with_tool(() => {
-    expect run_command("--requests", input: input) == CommandResult { stdout }
-  })
+  expect_report(input, stdout, "--requests")
 }
 
-test "a mode isn't left before it's entered, though a cut-off replica tried to leave it"
-    with scenarios {
+test "a mode isn't left before it's entered, though a cut-off replica tried to leave it" {
   input = """
     delay 3 3
     at 0 partition bob r3
@@ -113,12 +117,10 @@ test "a mode isn't left before it's entered, though a cut-off replica tried to l
     6 of 6 requests acknowledged, with 2 switches.
 
     """
-  with_tool(() => {
-    expect run_command("", input: input) == CommandResult { stdout }
-  })
+  expect_report(input, stdout)
 }
 
-test "a switch that waited for a majority is timed from the attempt that found one" with scenarios {
+test "a switch that waited for a majority is timed from the attempt that found one" {
   input = """
     delay 3 3
     at 0 crash r1
@@ -143,12 +145,10 @@ test "a switch that waited for a majority is timed from the attempt that found o
     1 of 1 request acknowledged, with 1 switch.
 
     """
-  with_tool(() => {
-    expect run_command("", input: input) == CommandResult { stdout }
-  })
+  expect_report(input, stdout)
 }
 
-test "a switch whose first leader crashed is timed from the next leader's freeze" with scenarios {
+test "a switch whose first leader crashed is timed from the next leader's freeze" {
   input = """
     replicas 5
     delay 3 3
@@ -176,12 +176,10 @@ test "a switch whose first leader crashed is timed from the next leader's freeze
     1 of 1 request acknowledged, with 1 switch.
 
     """
-  with_tool(() => {
-    expect run_command("--requests", input: input) == CommandResult { stdout }
-  })
+  expect_report(input, stdout, "--requests")
 }
 
-test "a switch that never finished is dated by its last attempt" with scenarios {
+test "a switch that never finished is dated by its last attempt" {
   input = """
     delay 3 3
     at 0 crash r2
@@ -207,12 +205,10 @@ test "a switch that never finished is dated by its last attempt" with scenarios 
     A request that wasn't acknowledged may still have changed the records.
 
     """
-  with_tool(() => {
-    expect run_command("", input: input) == CommandResult { exit_code: 1, stdout }
-  })
+  expect_report(input, stdout, exit_code: 1)
 }
 
-test "a switch that took one attempt doesn't mention attempts" with scenarios {
+test "a switch that took one attempt doesn't mention attempts" {
   input = """
     delay 4 4
     at 0 ann put x 7
@@ -236,12 +232,10 @@ test "a switch that took one attempt doesn't mention attempts" with scenarios {
     2 of 2 requests acknowledged, with 1 switch.
 
     """
-  with_tool(() => {
-    expect run_command("", input: input) == CommandResult { stdout }
-  })
+  expect_report(input, stdout)
 }
 
-test "a switch's cost dates an attempt that was made long after it was over" with scenarios {
+test "a switch's cost dates an attempt that was made long after it was over" {
   input = """
     delay 3 3
     at 0 partition r1 bob
@@ -266,12 +260,10 @@ test "a switch's cost dates an attempt that was made long after it was over" wit
     2 of 2 requests acknowledged, with 1 switch.
 
     """
-  with_tool(() => {
-    expect run_command("", input: input) == CommandResult { stdout }
-  })
+  expect_report(input, stdout)
 }
 
-test "an attempt in the millisecond that ends a switch isn't late" with scenarios {
+test "an attempt in the millisecond that ends a switch isn't late" {
   input = """
     delay 3 3
     at 0 partition r1 bob
@@ -296,12 +288,10 @@ test "an attempt in the millisecond that ends a switch isn't late" with scenario
     2 of 2 requests acknowledged, with 1 switch.
 
     """
-  with_tool(() => {
-    expect run_command("", input: input) == CommandResult { stdout }
-  })
+  expect_report(input, stdout)
 }
 
-test "an attempt in the millisecond after a switch is late" with scenarios {
+test "an attempt in the millisecond after a switch is late" {
   input = """
     delay 3 3
     at 0 partition r1 bob
@@ -326,12 +316,10 @@ test "an attempt in the millisecond after a switch is late" with scenarios {
     2 of 2 requests acknowledged, with 1 switch.
 
     """
-  with_tool(() => {
-    expect run_command("", input: input) == CommandResult { stdout }
-  })
+  expect_report(input, stdout)
 }
 
-test "a later line waits for an earlier line's repeats" with scenarios {
+test "a later line waits for an earlier line's repeats" {
   input = """
     delay 3 3
     at 0 ann add stock 1 times 5
@@ -357,12 +345,10 @@ test "a later line waits for an earlier line's repeats" with scenarios {
     6 of 6 requests acknowledged, with 0 switches.
 
     """
-  with_tool(() => {
-    expect run_command("--requests", input: input) == CommandResult { stdout }
-  })
+  expect_report(input, stdout, "--requests")
 }
 
-test "repeats that fall in the same millisecond take their lines' turns" with scenarios {
+test "repeats that fall in the same millisecond take their lines' turns" {
   input = """
     delay 3 3
     at 100 ann get x
@@ -393,12 +379,10 @@ test "repeats that fall in the same millisecond take their lines' turns" with sc
     9 of 9 requests acknowledged, with 0 switches.
 
     """
-  with_tool(() => {
-    expect run_command("--requests", input: input) == CommandResult { stdout }
-  })
+  expect_report(input, stdout, "--requests")
 }
 
-test "a repeat comes before a fault that's below it in the file" with scenarios {
+test "a repeat comes before a fault that's below it in the file" {
   input = """
     delay 3 3
     at 0 ann add x 1 times 2 every 100
@@ -421,12 +405,10 @@ test "a repeat comes before a fault that's below it in the file" with scenarios 
     2 of 2 requests acknowledged, with 0 switches.
 
     """
-  with_tool(() => {
-    expect run_command("--requests", input: input) == CommandResult { stdout }
-  })
+  expect_report(input, stdout, "--requests")
 }
 
-test "the majority alone rides out a crowd and a crash" with scenarios {
+test "the majority alone rides out a crowd and a crash" {
   input = """
     delay 3 3
     modes majority
@@ -446,12 +428,10 @@ test "the majority alone rides out a crowd and a crash" with scenarios {
     20 of 20 requests acknowledged, with 0 switches.
 
     """
-  with_tool(() => {
-    expect run_command("", input: input) == CommandResult { stdout }
-  })
+  expect_report(input, stdout)
 }
 
-test "without direct, the service starts in the chain and recovers to it" with scenarios {
+test "without direct, the service starts in the chain and recovers to it" {
   input = """
     delay 3 3
     modes majority chain
@@ -483,12 +463,10 @@ test "without direct, the service starts in the chain and recovers to it" with s
     21 of 21 requests acknowledged, with 2 switches.
 
     """
-  with_tool(() => {
-    expect run_command("", input: input) == CommandResult { stdout }
-  })
+  expect_report(input, stdout)
 }
 
-test "without the chain, contention brings the majority until it's quiet" with scenarios {
+test "without the chain, contention brings the majority until it's quiet" {
   input = """
     delay 3 3
     modes direct majority
@@ -522,12 +500,10 @@ test "without the chain, contention brings the majority until it's quiet" with s
     36 of 36 requests acknowledged, with 2 switches.
 
     """
-  with_tool(() => {
-    expect run_command("", input: input) == CommandResult { stdout }
-  })
+  expect_report(input, stdout)
 }
 
-test "the operator moves to the majority before maintenance, and back after it" with scenarios {
+test "the operator moves to the majority before maintenance, and back after it" {
   input = """
     delay 3 3
     at 0 ann put x 5
@@ -575,12 +551,10 @@ test "the operator moves to the majority before maintenance, and back after it" 
     12 of 12 requests acknowledged, with 2 switches.
 
     """
-  with_tool(() => {
-    expect run_command("--requests", input: input) == CommandResult { stdout }
-  })
+  expect_report(input, stdout, "--requests")
 }
 
-test "an unlisted mode is left for the next sturdier one that's listed" with scenarios {
+test "an unlisted mode is left for the next sturdier one that's listed" {
   input = """
     delay 3 3
     at 0 modes chain majority
@@ -617,12 +591,10 @@ test "an unlisted mode is left for the next sturdier one that's listed" with sce
     3 of 3 requests acknowledged, with 2 switches.
 
     """
-  with_tool(() => {
-    expect run_command("--requests", input: input) == CommandResult { stdout }
-  })
+  expect_report(input, stdout, "--requests")
 }
 
-test "a list without the majority exits with 2" with scenarios {
+test "a list without the majority exits with 2" {
   with_tool(() => {
     expect run_command("", input: "at 0 ann get x\nat 10 modes direct chain\n") == CommandResult {
       exit_code: 2,
@@ -631,7 +603,7 @@ test "a list without the majority exits with 2" with scenarios {
   })
 }
 
-test "a comparison has a row for each list, and one for the workload as written" with scenarios {
+test "a comparison has a row for each list, and one for the workload as written" {
   input = """
     delay 3 3
     at 0 ann put x 5
@@ -649,12 +621,10 @@ test "a comparison has a row for each list, and one for the workload as written"
     as written                        3         1        8        28       10         6 ms         15 ms
 
     """
-  with_tool(() => {
-    expect run_command("--compare", input: input) == CommandResult { stdout }
-  })
+  expect_report(input, stdout, "--compare")
 }
 
-test "a comparison of runs that acknowledge nothing has no waits, and exits with 1" with scenarios {
+test "a comparison of runs that acknowledge nothing has no waits, and exits with 1" {
   input = """
     delay 3 3
     at 0 partition ann
@@ -668,12 +638,10 @@ test "a comparison of runs that acknowledge nothing has no waits, and exits with
     majority                          0         0        0       795        0
 
     """
-  with_tool(() => {
-    expect run_command("--compare", input: input) == CommandResult { exit_code: 1, stdout }
-  })
+  expect_report(input, stdout, "--compare", exit_code: 1)
 }
 
-test "a comparison exits with 1 if only some of its runs fall short" with scenarios {
+test "a comparison exits with 1 if only some of its runs fall short" {
   // A direct request is acknowledged after 6 ms, and any other takes longer.
   input = "delay 3 3\n{each("", "modes direct majority")}\nat 0 ann get x\nat 7 partition ann"
   with_tool(() => {
@@ -682,7 +650,7 @@ test "a comparison exits with 1 if only some of its runs fall short" with scenar
   })
 }
 
-test "a comparison takes its seed from --seed" with scenarios {
+test "a comparison takes its seed from --seed" {
   with_tool(() => {
     seeded = run_command("day --compare --seed 7")
     expect seeded == run_command("--compare", input: "seed 7\n{day}")
@@ -690,7 +658,7 @@ test "a comparison takes its seed from --seed" with scenarios {
   })
 }
 
-test "a comparison is refused with --requests, or for a bad modes line" with scenarios {
+test "a comparison is refused with --requests, or for a bad modes line" {
   with_tool(() => {
     both = run_command(each("day --compare --requests", "--requests --compare day"))
     expect both.exit_code == 2 and both.stdout == ""
@@ -702,7 +670,7 @@ test "a comparison is refused with --requests, or for a bad modes line" with sce
   })
 }
 
-test "the lead moves in the direct mode, and a client learns of it by a redirect" with scenarios {
+test "the lead moves in the direct mode, and a client learns of it by a redirect" {
   input = """
     delay 3 3
     at 0 ann put x 5
@@ -730,12 +698,10 @@ test "the lead moves in the direct mode, and a client learns of it by a redirect
     2 of 2 requests acknowledged, with 1 switch.
 
     """
-  with_tool(() => {
-    expect run_command("--requests", input: input) == CommandResult { stdout }
-  })
+  expect_report(input, stdout, "--requests")
 }
 
-test "the old leader can go down once the lead has moved" with scenarios {
+test "the old leader can go down once the lead has moved" {
   input = """
     delay 3 3
     modes majority
@@ -760,12 +726,10 @@ test "the old leader can go down once the lead has moved" with scenarios {
     6 of 6 requests acknowledged, with 1 switch.
 
     """
-  with_tool(() => {
-    expect run_command("", input: input) == CommandResult { stdout }
-  })
+  expect_report(input, stdout)
 }
 
-test "the lead moves in the chain while a request is on its way" with scenarios {
+test "the lead moves in the chain while a request is on its way" {
   input = """
     delay 3 3
     modes chain majority
@@ -794,12 +758,10 @@ test "the lead moves in the chain while a request is on its way" with scenarios 
     3 of 3 requests acknowledged, with 1 switch.
 
     """
-  with_tool(() => {
-    expect run_command("--requests", input: input) == CommandResult { stdout }
-  })
+  expect_report(input, stdout, "--requests")
 }
 
-test "nothing comes of telling the leader to lead, or a replica that's down" with scenarios {
+test "nothing comes of telling the leader to lead, or a replica that's down" {
   input = """
     delay 3 3
     at 0 ann put x 5
@@ -821,12 +783,10 @@ test "nothing comes of telling the leader to lead, or a replica that's down" wit
     2 of 2 requests acknowledged, with 0 switches.
 
     """
-  with_tool(() => {
-    expect run_command("", input: input) == CommandResult { stdout }
-  })
+  expect_report(input, stdout)
 }
 
-test "a cut-off replica makes one attempt to lead, and a second line makes another" with scenarios {
+test "a cut-off replica makes one attempt to lead, and a second line makes another" {
   input = """
     delay 3 3
     modes majority
@@ -855,12 +815,10 @@ test "a cut-off replica makes one attempt to lead, and a second line makes anoth
     3 of 3 requests acknowledged, with 1 switch.
 
     """
-  with_tool(() => {
-    expect run_command("", input: input) == CommandResult { stdout }
-  })
+  expect_report(input, stdout)
 }
 
-test "the lead moves back and forth on an idle service" with scenarios {
+test "the lead moves back and forth on an idle service" {
   input = """
     replicas 5
     delay 3 3
@@ -891,12 +849,10 @@ test "the lead moves back and forth on an idle service" with scenarios {
     1 of 1 request acknowledged, with 2 switches.
 
     """
-  with_tool(() => {
-    expect run_command("", input: input) == CommandResult { stdout }
-  })
+  expect_report(input, stdout)
 }
 
-test "every run of a comparison keeps a lead line" with scenarios {
+test "every run of a comparison keeps a lead line" {
   input = """
     delay 3 3
     at 0 ann add x 1 times 4 every 40
@@ -910,12 +866,10 @@ test "every run of a comparison keeps a lead line" with scenarios {
     majority                          4         1        8        32       12         9 ms         15 ms
 
     """
-  with_tool(() => {
-    expect run_command("--compare", input: input) == CommandResult { stdout }
-  })
+  expect_report(input, stdout, "--compare")
 }
 
-test "a lead line for a replica that doesn't exist exits with 2" with scenarios {
+test "a lead line for a replica that doesn't exist exits with 2" {
   with_tool(() => {
     expect run_command("", input: "at 0 ann get x\nat 5 lead r4\n") == CommandResult {
       exit_code: 2,
@@ -924,7 +878,7 @@ test "a lead line for a replica that doesn't exist exits with 2" with scenarios 
   })
 }
 
-test "a client with a majority in reach outlasts a service that keeps switching" with scenarios {
+test "a client with a majority in reach outlasts a service that keeps switching" {
   var input = "replicas 99\ndelay 17500 35000\n"
   for replica in 2..=50 { input += "at 0 crash r{replica}\n" }
   input += "at 0 ann put x 1\n"
@@ -970,12 +924,10 @@ test "a client with a majority in reach outlasts a service that keeps switching"
     21 of 21 requests acknowledged, with 5 switches.
 
     """
-  with_tool(() => {
-    expect run_command("", input: input) == CommandResult { stdout }
-  })
+  expect_report(input, stdout)
 }
 
-test "a client that has given up isn't revived by a lead line" with scenarios {
+test "a client that has given up isn't revived by a lead line" {
   input = "seed 296\nat 0 lose 60%\nat 0 ann add x 1 times 5\nat 999000000 lead r2"
   stdout = """
     Switch 1 at 219 ms: direct -> majority, led by r1
@@ -1074,12 +1026,10 @@ test "a client that has given up isn't revived by a lead line" with scenarios {
     A request that wasn't acknowledged may still have changed the records.
 
     """
-  with_tool(() => {
-    expect run_command("--requests", input: input) == CommandResult { exit_code: 1, stdout }
-  })
+  expect_report(input, stdout, "--requests", exit_code: 1)
 }
 
-test "nor is it revived in a comparison" with scenarios {
+test "nor is it revived in a comparison" {
   input = "seed 296\nat 0 lose 60%\nat 0 ann add x 1 times 5\nat 999000000 lead r2"
   stdout = """
     modes                  acknowledged  switches  entries  messages  busiest  median wait  longest wait
@@ -1089,12 +1039,10 @@ test "nor is it revived in a comparison" with scenarios {
     majority                          2        20      230      1809      233    112000 ms     112000 ms
 
     """
-  with_tool(() => {
-    expect run_command("--compare", input: input) == CommandResult { exit_code: 1, stdout }
-  })
+  expect_report(input, stdout, "--compare", exit_code: 1)
 }
 
-test "an unfinished switch doesn't start from a mode that began after it" with scenarios {
+test "an unfinished switch doesn't start from a mode that began after it" {
   input = """
     delay 3 3
     at 0 partition bob r3
@@ -1126,12 +1074,10 @@ test "an unfinished switch doesn't start from a mode that began after it" with s
     A request that wasn't acknowledged may still have changed the records.
 
     """
-  with_tool(() => {
-    expect run_command("", input: input) == CommandResult { exit_code: 1, stdout }
-  })
+  expect_report(input, stdout, exit_code: 1)
 }
 
-test "an unfinished switch says so if a majority froze, but its leader didn't hear" with scenarios {
+test "an unfinished switch says so if a majority froze, but its leader didn't hear" {
   input = """
     delay 3 3
     at 0 lead r2
@@ -1153,12 +1099,10 @@ test "an unfinished switch says so if a majority froze, but its leader didn't he
     0 of 0 requests acknowledged, with 0 switches.
 
     """
-  with_tool(() => {
-    expect run_command("", input: input) == CommandResult { stdout }
-  })
+  expect_report(input, stdout)
 }
 
-test "an unfinished switch lacks a majority if only half of the replicas froze" with scenarios {
+test "an unfinished switch lacks a majority if only half of the replicas froze" {
   input = """
     delay 3 3
     replicas 4
@@ -1181,13 +1125,10 @@ test "an unfinished switch lacks a majority if only half of the replicas froze" 
     0 of 0 requests acknowledged, with 0 switches.
 
     """
-  with_tool(() => {
-    expect run_command("", input: input) == CommandResult { stdout }
-  })
+  expect_report(input, stdout)
 }
 
-test "an unfinished switch starts from the mode of one that was over, and counts its leader"
-    with scenarios {
+test "an unfinished switch starts from the mode of one that was over, and counts its leader" {
   input = """
     delay 3 3
     at 0 crash r3
@@ -1217,12 +1158,10 @@ test "an unfinished switch starts from the mode of one that was over, and counts
     1 of 1 request acknowledged, with 1 switch.
 
     """
-  with_tool(() => {
-    expect run_command("", input: input) == CommandResult { stdout }
-  })
+  expect_report(input, stdout)
 }
 
-test "the sample day goes through every mode and back" with scenarios {
+test "the sample day goes through every mode and back" {
   with_tool(() => {
     lines = run_command("day").stdout.lines()
     expect lines.filter(line => line.starts_with("Switch") or line.starts_with("  cause")) == [
@@ -1238,7 +1177,7 @@ test "the sample day goes through every mode and back" with scenarios {
   })
 }
 
-test "the sample maintenance brings no failure" with scenarios {
+test "the sample maintenance brings no failure" {
   with_tool(() => {
     lines = run_command("--seed {each(1..6)}", input: maintenance).stdout.lines()
     expect lines.filter(line => line.starts_with("  cause")) == [
@@ -1248,7 +1187,7 @@ test "the sample maintenance brings no failure" with scenarios {
   })
 }
 
-test "the sample maintenance of the leader brings no failure" with scenarios {
+test "the sample maintenance of the leader brings no failure" {
   with_tool(() => {
     lines = run_command("--seed {each(1..6)}", input: leader_maintenance).stdout.lines()
     expect lines.filter(line => line.starts_with("  cause")) == [
@@ -1259,7 +1198,7 @@ test "the sample maintenance of the leader brings no failure" with scenarios {
   })
 }
 
-test "a seed repeats its run, and changes the storm but not the balance" with scenarios {
+test "a seed repeats its run, and changes the storm but not the balance" {
   with_tool(() => {
     seeded = "storm --seed {each(2..6)}"
     outcome = run_command(seeded)
@@ -1268,7 +1207,7 @@ test "a seed repeats its run, and changes the storm but not the balance" with sc
   })
 }
 
-test "a run that loses its majority says so, and exits with 1" with scenarios {
+test "a run that loses its majority says so, and exits with 1" {
   with_tool(() => {
     outcome = run_command("", input: "at 0 crash r2\nat 0 crash r3\nat 0 ann add x 1")
     expect outcome.exit_code == 1 and outcome.stdout.contains("none agreed, for lack of a majority")
@@ -1277,7 +1216,7 @@ test "a run that loses its majority says so, and exits with 1" with scenarios {
   })
 }
 
-test "an empty workload is fine, and one that can't be read exits with 2" with scenarios {
+test "an empty workload is fine, and one that can't be read exits with 2" {
   with_tool(() => {
     expect run_command("", input: "").exit_code == 0
     expect run_command("x")
@@ -1287,7 +1226,7 @@ test "an empty workload is fine, and one that can't be read exits with 2" with s
   })
 }
 
-test "a workload that's too large isn't run, and exits with 2" with scenarios {
+test "a workload that's too large isn't run, and exits with 2" {
   with_tool(() => {
     expect run_command("", input: "at 0 ann add x 1 times 1000000000\n") == CommandResult {
       exit_code: 2,
@@ -1302,7 +1241,7 @@ test "a workload that's too large isn't run, and exits with 2" with scenarios {
   })
 }
 
-test "a reader that goes away ends the tool with 141" with scenarios {
+test "a reader that goes away ends the tool with 141" {
   with_tool(() => {
     process = scenarios.start_command("day")
     process.close_output()
