@@ -78,7 +78,7 @@ test "once every replica is back, recovery waits for only eight requests and a r
   expect outage.back_at < recovery.began_at <= later[7].acknowledged_at + 2 * outage.most_delay
 }
 
-test "there's no recovery if another replica goes down as the first comes back" (
+test "there's no recovery if one replica goes down as another comes back" (
   seed: u32,
   replicas: SpareReplicas,
 ) {

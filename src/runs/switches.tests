@@ -57,7 +57,7 @@ test "a cut-off replica's late attempt is charged to the switch that it missed" 
   expect missed.start?.at == 47 and missed.attempts == 2 and missed.cost.messages == 15
 }
 
-test "rivals stay in the order of their handovers, even if their times are out of order" {
+test "rival switches stay in the order of their handovers, even if their times are out of order" {
   stalled = report_of(workload.parse("seed 605\nat 0 stall 40%\nat 0 ann add x 1")).switches
   expect stalled.map(switch => (switch.at, switch.ended_at)) == [(113, 120), (100, 158)]
 
