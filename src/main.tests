@@ -44,6 +44,39 @@ test "a report has the switches, the requests, the modes and the records" {
   expect_report(input, stdout, "--requests")
 }
 
+test "a report shows a missing record and an overflow, and a comment may begin inside a word" {
+  input = """
+    replicas 1
+    delay 3 3
+    at 0 ann get top
+    at 0 ann put top 9223372036854775807
+    at 0 ann add top 1
+    at 0 ann add low -4
+    at 0 ann get top#2 times 3
+    """
+  stdout = """
+    position  request  operation                                 answer  mode     sent  acknowledged
+           1  ann#1    get top                                  missing  direct   0 ms          6 ms
+           2  ann#2    put top 9223372036854775807  9223372036854775807  direct   6 ms         12 ms
+           3  ann#3    add top 1                               overflow  direct  12 ms         18 ms
+           4  ann#4    add low -4                                    -4  direct  18 ms         24 ms
+           5  ann#5    get top                      9223372036854775807  direct  24 ms         30 ms
+
+    mode      requests  messages  median wait  longest wait
+    direct           5        10         6 ms          6 ms
+    chain            0         0
+    majority         0         0
+
+    record                value
+    low                      -4
+    top     9223372036854775807
+
+    5 of 5 requests acknowledged, with 0 switches.
+
+    """
+  expect_report(input, stdout, "--requests")
+}
+
 test "the sample day goes through every mode and back" {
   with_tool(() => {
     lines = run_command("day").stdout.lines()
@@ -58,6 +91,41 @@ test "the sample day goes through every mode and back" {
       "  cause    quiet: requests stopped overlapping",
     ]
   })
+}
+
+test "--seed takes the place of the workload's seed" {
+  input = """
+    seed 3
+    at 0 stall 20%
+    at 0 ann add x 1 times 3
+    at 0 bob add x 10 times 3
+    """
+  stdout = """
+    Switch 1 at 65 ms: direct -> majority, led by r2
+      cause    failure: ann#1 timed out
+      history  2 entries handed over
+      cost     7 ms, 19 messages, 10 entries shipped, 2 requests retried, over 2 attempts, the first at 21 ms
+
+    position  request  operation  answer  mode        sent  acknowledged
+           1  bob#1    add x 10       10  majority    0 ms        103 ms
+           2  ann#1    add x 1        11  majority    0 ms         79 ms
+           3  ann#2    add x 1        12  majority   79 ms        122 ms
+           4  ann#3    add x 1        13  majority  122 ms        132 ms
+           5  bob#2    add x 10       23  majority  103 ms        143 ms
+           6  bob#3    add x 10       33  majority  143 ms        183 ms
+
+    mode      requests  messages  median wait  longest wait
+    direct           0        17
+    chain            0        12
+    majority         6        69        43 ms        103 ms
+
+    record  value
+    x          33
+
+    6 of 6 requests acknowledged, with 1 switch.
+
+    """
+  expect_report(input, stdout, "--requests --seed 7")
 }
 
 test "a seed repeats its run, and changes the storm but not the balance" {

@@ -42,6 +42,42 @@ test "every run of a comparison keeps a lead line" {
   expect_report(input, stdout, "--compare")
 }
 
+test "in a comparison, doubling every message adds only the answers to second copies" {
+  input = """
+    delay 3 3
+    at 0 duplicate 100%
+    at 0 ann put x 1
+    """
+  stdout = """
+    modes                  acknowledged  switches  entries  messages  busiest  median wait  longest wait
+    direct chain majority             1         0        0         9        2         6 ms          6 ms
+    direct majority                   1         0        0         9        2         6 ms          6 ms
+    chain majority                    1         0        0         4        1        12 ms         12 ms
+    majority                          1         0        0         8        3         9 ms          9 ms
+
+    """
+  expect_report(input, stdout, "--compare")
+}
+
+test "a comparison's entries leave out catching up within a mode" {
+  input = """
+    delay 3 3
+    at 0 crash r3
+    at 0 ann add x 1 times 5
+    at 200 restart r3
+    at 210 ann get x times 4 every 30
+    """
+  stdout = """
+    modes                  acknowledged  switches  entries  messages  busiest  median wait  longest wait
+    direct chain majority             9         2       45        83       42         9 ms         53 ms
+    direct majority                   9         2       45        83       42         9 ms         53 ms
+    chain majority                    9         2       45        81       42         9 ms         53 ms
+    majority                          9         0        0        51       28         9 ms          9 ms
+
+    """
+  expect_report(input, stdout, "--compare")
+}
+
 test "a comparison takes its seed from --seed" {
   with_tool(() => {
     seeded = run_command("day --compare --seed 7")
@@ -85,5 +121,12 @@ test "a comparison is refused with --requests, or for a bad modes line" {
       exit_code: 2,
       stderr: "midstream: line 1: the modes must include majority\n",
     }
+  })
+}
+
+test "--compare is refused with --requests for a workload on standard input" {
+  with_tool(() => {
+    outcome = run_command("--compare --requests", input: "at 0 ann get x\n")
+    expect outcome.exit_code == 2 and outcome.stdout == "" and outcome.stderr.contains("--compare")
   })
 }

@@ -103,6 +103,41 @@ test "the lead moves back and forth on an idle service" {
   expect_report(input, stdout)
 }
 
+test "a replica that's told to lead an unlisted mode leads the next sturdier one that's listed" {
+  input = """
+    delay 3 3
+    at 0 ann put x 5
+    at 20 modes chain majority
+    at 30 lead r2
+    at 60 modes direct majority
+    at 70 lead r3
+    at 100 ann get x
+    """
+  stdout = """
+    Switch 1 at 30 ms: direct -> chain, led by r2
+      cause    operator: r2 was told to lead
+      history  1 entry handed over
+      cost     6 ms, 6 messages, 4 entries shipped, 0 requests retried
+
+    Switch 2 at 70 ms: chain -> majority, led by r3
+      cause    operator: r3 was told to lead
+      history  1 entry handed over
+      cost     6 ms, 9 messages, 4 entries shipped, 1 request retried
+
+    mode      requests  messages  median wait  longest wait
+    direct           1         9         6 ms          6 ms
+    chain            0         0
+    majority         1         6        15 ms         15 ms
+
+    record  value
+    x           5
+
+    2 of 2 requests acknowledged, with 2 switches.
+
+    """
+  expect_report(input, stdout)
+}
+
 test "the old leader can go down once the lead has moved" {
   input = """
     delay 3 3
@@ -194,6 +229,42 @@ test "a cut-off replica makes one attempt to lead, and a second line makes anoth
     x           6
 
     3 of 3 requests acknowledged, with 1 switch.
+
+    """
+  expect_report(input, stdout)
+}
+
+test "a restarted replica that is told to lead loses to the switch that it missed" {
+  input = """
+    delay 3 3
+    modes majority
+    at 0 ann get x
+    at 100 crash r2
+    at 150 lead r3
+    at 200 restart r2
+    at 250 lead r2
+    at 300 crash r3
+    at 400 ann get x
+    """
+  stdout = """
+    Switch 1 at 150 ms: majority -> majority, led by r3
+      cause    operator: r3 was told to lead
+      history  1 entry handed over
+      cost     6 ms, 8 messages, 3 entries shipped, 1 request retried, over 2 attempts, the first at 150 ms, the last at 250 ms
+
+    Switch 2 at 460 ms: majority -> majority, led by r1
+      cause    failure: ann#2 timed out
+      history  1 entry handed over
+      cost     6 ms, 6 messages, 3 entries shipped, 1 request retried
+
+    mode      requests  messages  median wait  longest wait
+    direct           0         0
+    chain            0         0
+    majority         2        23        72 ms         72 ms
+
+    record  value
+
+    2 of 2 requests acknowledged, with 2 switches.
 
     """
   expect_report(input, stdout)

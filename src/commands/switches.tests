@@ -31,6 +31,45 @@ test "a switch that took one attempt doesn't mention attempts" {
   expect_report(input, stdout)
 }
 
+test "a crash under a crowd is followed by a recovery to the chain, and then by quiet" {
+  input = """
+    delay 3 3
+    at 0 crash r3
+    at 0 ann add x 1 times 12
+    at 0 bob add x 2 times 12
+    at 70 restart r3
+    at 400 ann get x times 10 every 30
+    """
+  stdout = """
+    Switch 1 at 41 ms: direct -> majority, led by r2
+      cause    failure: ann#1 timed out
+      history  2 entries handed over
+      cost     6 ms, 9 messages, 14 entries shipped, 2 requests retried
+
+    Switch 2 at 89 ms: majority -> chain, led by r2
+      cause    recovery: every replica answers, but requests overlapped lately
+      history  10 entries handed over
+      cost     6 ms, 8 messages, 40 entries shipped, 2 requests retried
+
+    Switch 3 at 613 ms: chain -> direct, led by r2
+      cause    quiet: requests stopped overlapping
+      history  32 entries handed over
+      cost     6 ms, 7 messages, 127 entries shipped, 1 request retried
+
+    mode      requests  messages  median wait  longest wait
+    direct           3        49         6 ms         18 ms
+    chain           21        87        12 ms         18 ms
+    majority        10        61         9 ms         53 ms
+
+    record  value
+    x          36
+
+    34 of 34 requests acknowledged, with 3 switches.
+
+    """
+  expect_report(input, stdout)
+}
+
 test "a switch that waited for a majority is timed from the attempt that found one" {
   input = """
     delay 3 3
