@@ -8,6 +8,7 @@ import ./history { ClientId, History, Operation, Request, RequestId }
 import ./messages { Envelope, ToClient, ToReplica }
 import ./modes { Modes }
 import ./origins { Submissions }
+import ./policy
 import ./precedence
 import ./receipts { Receipt }
 import ./replica { Replica }
@@ -131,7 +132,7 @@ pub fn Cluster.new(
 
   claim every node in result.clients { is_first(node.epoch, modes) }
 
-  first = modes.first_epoch()
+  first = policy.first_epoch(modes)
   Cluster {
     replicas: List.filled_by(replicas, id => Replica(id, replicas, modes, overlap_window)),
     clients: List.filled_by(clients, id => Client(id, replicas, first)),

@@ -2,7 +2,6 @@
 import ./epochs { Epoch, Mode, ReplicaCount, ReplicaId }
 import ./handover { FrozenReply }
 import ./history { ClientId, Entry, History, Request, RequestId }
-import ./modes { Modes }
 import ./receipts { Receipt }
 import ./trips { Trip }
 
@@ -38,17 +37,6 @@ pub type ToClient =
   | redirect(Epoch)  // Every epoch before this one is being abandoned.
 
 pub type Envelope = to_replica(ReplicaId, ToReplica) | to_client(ClientId, ToClient)
-
-// Returns none if the service should stay where it is.
-pub fn Cause.next_mode(self, current: Mode, modes: Modes) -> Mode? {
-  match self {
-    :quiet | :recovered(true) if modes.has(:direct) => :direct
-    :contention(_) | :recovered(_) | :operator(:direct) if modes.has(:chain) => :chain
-    :contention(_) | :timeout(_) | :operator(_) => :majority
-    :quiet | :recovered(_) => none
-    :told_to_lead(_) => modes.this_or_sturdier(current)
-  }
-}
 
 pub fn broadcast(replicas: ReplicaCount, message: ToReplica) -> List<Envelope> {
   claim every sent in result { sent is :to_replica(_, said) and identical(said, message) }

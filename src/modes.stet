@@ -1,5 +1,5 @@
 // The list of modes that the operator allows.
-import ./epochs { Epoch, Mode }
+import ./epochs { Mode }
 
 // The majority is always listed, since only it can carry on after a failure.
 pub data Modes { direct: Bool, chain: Bool }
@@ -15,17 +15,6 @@ pub fn Modes.has(self, mode: Mode) -> Bool {
   }
 }
 
-// Returns this mode if it's listed, or else the next sturdier one that is.
-pub fn Modes.this_or_sturdier(self, mode: Mode) -> Mode {
-  if @has(mode) { mode } else if mode is :direct and @chain { :chain } else { :majority }
-}
-
 pub fn Modes.words(self) -> Text {
   Mode.all.filter(mode => @has(mode)).map(mode => mode.name).join(" ")
-}
-
-// The service starts in the quickest mode that's listed, led by r1.
-pub fn Modes.first_epoch(self) -> Epoch {
-  mode: Mode = if @direct { :direct } else if @chain { :chain } else { :majority }
-  Epoch { number: 0, mode, leader: 0 }
 }

@@ -7,6 +7,7 @@ import ./history { ClientId, Entry, History, Request }
 import ./messages { Ask, Cause, Envelope, Roll, ToReplica, broadcast }
 import ./modes { Modes, majority_only }
 import ./monitor { Monitor }
+import ./policy
 import ./receipts { Receipt }
 import ./trips { Trip, TripSet }
 
@@ -34,7 +35,7 @@ pub fn Replica.new(
   modes: Modes,
   overlap_window: Int,
 ) -> Replica {
-  first = modes.first_epoch()
+  first = policy.first_epoch(modes)
   Replica {
     id,
     replicas,
@@ -224,7 +225,7 @@ fn Replica.on_present(edit self, replica: ReplicaId, epoch: Epoch, roll: Roll) -
 
 // The freeze goes to this replica too, so that even a lone replica's switch can be observed.
 fn Replica.lead_switch(edit self, abandoned: Epoch, cause: Cause) -> List<Envelope> {
-  mode = cause.next_mode(abandoned.mode, @modes) else return []
+  mode = policy.next_mode(cause, abandoned.mode, @modes) else return []
   next = abandoned.next(mode, @id)
   sent = @on_freeze(next)
   sent + broadcast(@replicas, :freeze(next, cause))

@@ -6,6 +6,7 @@ import ./ledger { Ledger, Start }
 import ./messages { Envelope }
 import ./modes { all_modes }
 import ./network { Network }
+import ./policy
 import ./workload { Batch, Node, Step, Workload }
 
 // A client that's out of reach of a majority, or whose messages are being lost, gives up on a
@@ -58,7 +59,7 @@ fn Simulation.new(plan: Workload) -> Simulation {
   modes = plan.modes else all_modes
   var simulation = Simulation {
     nodes: Cluster(plan.replicas, plan.clients.size, modes, overlap_window: timeout),
-    costs: Ledger(modes.first_epoch().mode, plan.replicas),
+    costs: Ledger(policy.first_epoch(modes).mode, plan.replicas),
     links: Network(plan),
     callers: List.filled(plan.clients.size, Caller {}),
     timeout,
