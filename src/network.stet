@@ -37,9 +37,10 @@ pub fn Network.connects(self, from: Node, to: Node) -> Bool {
   @cut_off.has(from) == @cut_off.has(to)
 }
 
-// Nothing is lost between this node and a majority of the replicas.
+pub fn Network.is_lossy(self) -> Bool { @percents.get(:lose) is some(percent) and percent > 0 }
+
+// More than half of the replicas are up, and on this node's side of any partition.
 pub fn Network.reaches_majority(self, from: Node, replicas: ReplicaCount) -> Bool {
-  if @percents.get(:lose) is some(percent) and percent > 0 { return false }
   var reached = 0
   for id in 0..replicas {
     if @connects(from, :replica(id)) { reached += 1 }

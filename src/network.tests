@@ -24,6 +24,16 @@ test "a crash and a partition last until they're undone" {
   expect links.connects(ann, r1)
 }
 
+test "loss doesn't put a majority out of reach, but crashes and partitions do" {
+  var links = Network(Workload {})
+  links.apply(:percent(:lose, 1))
+  links.apply(:crash(0))
+  expect links.is_lossy() and links.reaches_majority(ann, 3)
+  links.apply(:percent(:lose, 0))
+  links.apply(each(Fault.crash(1), Fault.partition([r2])))
+  expect not links.is_lossy() and not links.reaches_majority(ann, 3)
+}
+
 test "messages can be duplicated, reordered and lost, except a node's own" {
   var links = Network(Workload {})
   links.apply(:percent(:duplicate, 100))

@@ -131,10 +131,15 @@ fn Simulation.time_out(edit self, request: RequestId) {
   @set_timer(id)
 }
 
-// Any switch can put off a client's complaint, so no number of timeouts is enough for one that the
-// service could answer. Its run still ends, since the lines and requests that bring switches do.
+// Whether this timeout brings the client closer to giving up. It doesn't until the workload's last
+// fault line is past, since that may be the repair that the client is waiting for.
+//
+// Nor does it while the service could answer. Each switch makes a client start its request over, so
+// enough of them would use up any limit. That run still ends, because switches stop coming once the
+// workload's lines and requests have run out.
 fn Simulation.counts_timeouts(self, id: ClientId) -> Bool {
-  @now > @last_fault_at and not @links.reaches_majority(:client(id), @nodes.replicas.size)
+  if @now <= @last_fault_at { return false }
+  @links.is_lossy() or not @links.reaches_majority(:client(id), @nodes.replicas.size)
 }
 
 fn Simulation.arrive(edit self, from: Node, ticket: Ticket) {
