@@ -3,13 +3,12 @@ import ./epochs { Epoch, ReplicaId }
 import ./history { ClientId, Request }
 import ./messages { Envelope }
 import ./receipts { Receipt }
-import ./trips { Trip, TripSet }
+import ./trips { Trip }
 
 pub type Work = request(Epoch, Request, Trip) | forward(Receipt, Trip)
 
 pub type Backlog {
   pub readonly held: List<Work> = [],
-  trips: TripSet = TripSet(),    // There's one for each piece of work that's held.
   round: Set<ClientId> = Set(),  // A round ends when one of these clients has more work.
 }
 
@@ -24,7 +23,7 @@ pub fn Work.epoch(self) -> Epoch {
   }
 }
 
-fn Work.origin(self) -> (ClientId, Trip) {
+pub fn Work.origin(self) -> (ClientId, Trip) {
   match self {
     :request(_, request, trip) => (request.id.client, trip)
     :forward(receipt, trip) => (receipt.client(), trip)
@@ -33,11 +32,9 @@ fn Work.origin(self) -> (ClientId, Trip) {
 
 pub fn Backlog.new() -> Backlog { Backlog {} }
 
+// The caller leaves out second copies. In a crowd, each of them would end a round.
 pub fn Backlog.hold(edit self, take work: Work) -> Turn {
-  // A second copy of some work isn't more work. In a crowd, each would end a round.
-  (client, trip) = work.origin()
-  if not @trips.add(client, trip) { return :same_round }
-
+  (client, _) = work.origin()
   @held.push(work)
   if @round.has(client) {
     @round = Set.of([client])

@@ -1,6 +1,7 @@
 // The rules that a replica follows, in each mode and between them.
 import ./backlog { Backlog, Work }
 import ./conduct
+import ./copies { CopyFilter }
 import ./epochs { Epoch, Mode, ReplicaCount, ReplicaId }
 import ./handover { FrozenReply }
 import ./history { ClientId, Entry, History, Request }
@@ -9,7 +10,7 @@ import ./modes { Modes, majority_only }
 import ./monitor { Monitor }
 import ./policy
 import ./receipts { Receipt }
-import ./trips { Trip, TripSet }
+import ./trips { Trip }
 
 pub type Replica {
   pub readonly id: ReplicaId,
@@ -21,9 +22,7 @@ pub type Replica {
   pub readonly replies: List<FrozenReply> = [],  // These are for a switch that it's leading.
   pub readonly backlog: Backlog,
   watcher: Monitor,
-  relayed: TripSet = TripSet(),  // It has passed these on in the epoch that it's serving.
-  latest_ask: Ask = 0,
-  answered: Set<(ReplicaId, Ask)> = Set(),  // It has sent or had an answer to these, in that epoch.
+  copies: CopyFilter = CopyFilter(),
 }
   claim not @promised.is_before(@served)
   claim @replies.all_distinct(reply => reply.replica)
@@ -182,10 +181,8 @@ fn Replica.on_forward(edit self, take receipt: Receipt, trip: Trip) -> List<Enve
 // replicas in the order of their ids, wrapping around.
 fn Replica.pass_on(edit self, receipt: Receipt, trip: Trip) -> List<Envelope> {
   leader = receipt.epoch.leader
-
-  // Any link may double a message, so passing on every copy would multiply them.
   is_relay = receipt.epoch.mode is :chain or (receipt.epoch.mode is :majority and @id == leader)
-  if is_relay and not @relayed.add(receipt.client(), trip) { return [] }
+  if is_relay and not @copies.admit(:relay(receipt.client(), trip)) { return [] }
 
   next = (@id + 1) % @replicas
   reply: List<Envelope> = [:to_client(receipt.client(), :receipt(receipt))]
@@ -266,13 +263,15 @@ fn Replica.on_start(edit self, epoch: Epoch, take history: Frozen<History>) -> L
   @watcher.restart(history.entries.size)
   @history = history
   @replies.clear()
-  @relayed = TripSet()
-  @answered.clear()
+  @copies.start_epoch()
   @backlog.release(@id)
 }
 
 // Keeps work that the replica isn't ready for, and asks the leader for what's missing.
 fn Replica.defer(edit self, take work: Work) -> List<Envelope> {
+  (client, trip) = work.origin()
+  if not @copies.admit(:hold(client, trip)) { return [] }
+
   epoch = work.epoch()
   has_started = epoch == @served
   should_ask = match @backlog.hold(work) {
@@ -283,8 +282,7 @@ fn Replica.defer(edit self, take work: Work) -> List<Envelope> {
 
   if not should_ask { return [] }
   size: Size? = if has_started { @history.entries.size } else { none }
-  @latest_ask += 1
-  [:to_replica(epoch.leader, :behind(@id, epoch, size, @latest_ask))]
+  [:to_replica(epoch.leader, :behind(@id, epoch, size, @copies.next_ask()))]
 }
 
 fn Replica.on_behind(
@@ -296,7 +294,9 @@ fn Replica.on_behind(
 ) -> List<Envelope> {
   proved require conduct.can_receive(self, :behind(replica, epoch, size, ask))
 
-  if epoch != @served or epoch.leader != @id or not @answered.add((replica, ask)) { return [] }
+  if epoch != @served or epoch.leader != @id { return [] }
+  if not @copies.admit(:answer(replica, ask)) { return [] }
+
   from = size else return [:to_replica(replica, :start(epoch, @history))]
   [:to_replica(replica, :catch_up(epoch, from, @history.entries[from..], ask))]
 }
@@ -311,9 +311,7 @@ fn Replica.on_catch_up(
   proved require epoch != @served or conduct.can_catch_up(@history.entries, from, entries)
 
   if @has_frozen(epoch) or epoch != @served { return [] }
-
-  // Work that's released may ask again, so acting on every copy would multiply the asks each time.
-  if not @answered.add((@id, ask)) { return [] }
+  if not @copies.admit(:catch_up(ask)) { return [] }
 
   for offset, entry in entries {
     if from + offset == @history.entries.size {
@@ -321,6 +319,7 @@ fn Replica.on_catch_up(
     }
   }
 
+  @copies.forget_held()
   @backlog.release(@id)
 }
 
