@@ -2,6 +2,7 @@
 // message is delivered, lost or duplicated next, and can't forge or alter one.
 import ./agreement
 import ./client { Client }
+import ./conduct
 import ./epochs { Epoch, Mode, ReplicaCount, ReplicaId }
 import ./handover
 import ./history { ClientId, History, Operation, Request, RequestId }
@@ -228,30 +229,11 @@ pub fn Cluster.tell_to_lead(edit self, id: ReplicaId) {
     node.history.entries == (old @replicas)[other].history.entries
   }
 
-  spec earlier = @world
   sent = @replicas[id].take_lead()
-  spec before = (old @replicas)[id]
-  spec after = @replicas[id]
-  @world = proof_only(agreement.recording(earlier, after))
+  @world = proof_only(agreement.recording(@world, @replicas[id]))
 
   // It's as safe as if the replica had been sent its own freeze.
-  spec freeze = after.own_freeze()
-  proof agreement.step_is_sound(earlier, before, freeze, after, @world)
-  proof origins.step_invents_nothing(@submitted, earlier, before, freeze, after, @world)
-  proof precedence.step_respects(@submitted, earlier, before, freeze, after, @world)
-  proof agreement.truths_last(earlier, @world)
-  prove every envelope in sent { agreement.is_true(@world, envelope) }
-
-  prove every _, envelope in @in_flight { agreement.is_true(@world, envelope) } by {
-    agreement.stays_true(earlier, @world, envelope)
-  }
-
-  prove every other, node in @replicas {
-    if other != id { agreement.describes(@world, node) }
-  } by {
-    agreement.bystander_is_described(earlier, after, @world, node)
-  }
-
+  proof replica_step_is_safe(old self, id, @replicas[id].own_freeze(), @replicas[id], sent, @world)
   @post(sent)
 }
 
@@ -272,35 +254,11 @@ fn Cluster.deliver_to_replica(edit self, id: ReplicaId, take message: ToReplica,
   proved require agreement.is_true_message(@world, message)
   proved require if message is :request(_, request, _) { @submitted.has(request) }
 
-  spec earlier = @world
-
   // This is why the replica can't get a different answer from the leader's.
-  proof agreement.truth_can_be_received(earlier, @replicas[id], message)
+  proof agreement.truth_can_be_received(@world, @replicas[id], message)
   sent = @replicas[id].receive(message, now)
-  spec before = (old @replicas)[id]
-  spec after = @replicas[id]
-  @world = proof_only(agreement.recording(earlier, after))
-
-  proof agreement.step_is_sound(earlier, before, old message, after, @world)
-  proof origins.step_invents_nothing(@submitted, earlier, before, old message, after, @world)
-  proof precedence.step_respects(@submitted, earlier, before, old message, after, @world)
-  proof agreement.truths_last(earlier, @world)
-  prove every envelope in sent { agreement.is_true(@world, envelope) } by {
-    agreement.sends_the_truth(earlier, before, old message, after, @world, envelope)
-  }
-
-  prove every _, envelope in @in_flight { agreement.is_true(@world, envelope) } by {
-    agreement.stays_true(earlier, @world, envelope)
-  }
-
-  prove every other, node in @replicas {
-    if other != id { agreement.describes(@world, node) }
-  } by {
-    agreement.bystander_is_described(earlier, after, @world, node)
-  }
-
-  prove every receipt in @acknowledged { @world.is_possible(receipt) }
-
+  @world = proof_only(agreement.recording(@world, @replicas[id]))
+  proof replica_step_is_safe(old self, id, old message, @replicas[id], sent, @world)
   @post(sent)
 }
 
@@ -335,5 +293,55 @@ fn Cluster.post(edit self, take envelopes: List<Envelope>) {
   for envelope in take envelopes {
     @in_flight[@next_ticket] = envelope
     @next_ticket += 1
+  }
+}
+
+// One replica of `was` takes a true message and follows its rules, becoming `after` and sending
+// `sent`. All that the cluster's claims say of the world is then true of the later one.
+proof fn replica_step_is_safe(
+  was: Cluster,
+  id: ReplicaId,
+  message: ToReplica,
+  after: Replica,
+  sent: [Envelope],
+  later: World,
+) {
+  require id < was.replicas.size
+  require agreement.is_step(was.world, was.replicas[id], message, after, later)
+  require if message is :request(_, request, _) { was.submitted.has(request) }
+  require every envelope in sent { conduct.may_send(was.replicas[id], message, after, envelope) }
+  claim was.world.leads_to(later) and agreement.is_sound(later)
+  claim agreement.describes(later, after)
+  claim every other, node in was.replicas {
+    if other != id { agreement.describes(later, node) }
+  }
+
+  claim every node in was.clients { agreement.describes_client(later, node) }
+  claim every envelope in sent { agreement.is_true(later, envelope) }
+  claim every _, envelope in was.in_flight { agreement.is_true(later, envelope) }
+  claim every receipt in was.acknowledged {
+    agreement.is_acknowledged(later, receipt) and later.is_possible(receipt)
+  }
+
+  claim was.submitted.cover_histories(later) and was.submitted.cover_backlog(after)
+  claim precedence.is_respected(was.submitted, later)
+
+  before = was.replicas[id]
+  agreement.step_is_sound(was.world, before, message, after, later)
+  origins.step_invents_nothing(was.submitted, was.world, before, message, after, later)
+  precedence.step_respects(was.submitted, was.world, before, message, after, later)
+  agreement.truths_last(was.world, later)
+  prove every envelope in sent { agreement.is_true(later, envelope) } by {
+    agreement.sends_the_truth(was.world, before, message, after, later, envelope)
+  }
+
+  prove every _, envelope in was.in_flight { agreement.is_true(later, envelope) } by {
+    agreement.stays_true(was.world, later, envelope)
+  }
+
+  prove every other, node in was.replicas {
+    if other != id { agreement.describes(later, node) }
+  } by {
+    agreement.bystander_is_described(was.world, after, later, node)
   }
 }
