@@ -17,8 +17,6 @@
 14. An attempt that ships nothing takes no longer to simulate because the history is long.
 
 ## Other rules
-- Lasting heavy loss, such as 60%, can make a client give up even with every replica up.
-- There are no checkpoints, so a switch's cost grows with the run. Where switches keep coming, as with 30% loss, twice the requests take at least four times as long to simulate.
 - A client's timeout is (replicas + 3) × the longest delay + 1 ms. Once a request is old, it's an eighth of the request's age, up to an hour.
 - A client complains at its second timeout in an epoch, or its third in the majority mode. It asks the replica after the leader to lead the switch, and the next one at each further timeout.
 - A replica tells a retry from a second copy that the network made. In the chain, or as a majority leader, it passes on each retry but no second copy. A second copy never makes it ask for what it has missed, and a leader answers only one copy of such an ask.
@@ -27,13 +25,10 @@
 - A switch's mode is chosen from the list as it is when the attempt begins, even if the complaint or the roll call was sent under another list.
 - Of several `modes` settings, the last counts. An empty list is refused as one without `majority`.
 - The cause `operator: direct is no longer allowed` names the mode that its leader was leaving. If that leader missed a switch, it may head a switch such as `majority -> majority`.
-- An idle service starts no switch, unless a replica is told to lead.
 - The latest epoch that a replica knows of is the latest that it has frozen for or started, which is the one that it redirects clients to. A request or a roll call from a later epoch doesn't count.
-- A replica that's told to lead before it has heard of another switch is that switch's rival, even if the other is over. If it still takes itself for the leader, it does nothing.
-- Of two rival switches, the one with the higher epoch number wins. With the same number, majority beats chain and chain beats direct, and then the higher leader wins.
+- A replica that tries for a switch before it has heard of another is that one's rival, even if the other is over. Of two rivals, the one with the higher epoch number wins. With the same number, majority beats chain and chain beats direct, and then the higher leader wins.
 - A millisecond's lines, and their repeats, happen before any message or timeout of that millisecond.
 - Only a workload's first bad line is reported. A line that's over the limit and also wrong in another way gets the other message.
 - A new partition replaces the last. A message is lost if its link is cut, or its recipient is down, when it's sent or when it arrives.
 - A message is counted once, when it's sent, even if it's then lost or doubled. A request that's retried in several of a switch's attempts counts once in that switch.
 - A node's messages to itself are instant, aren't counted, and are lost only if it crashes.
-- The records in the report are those of the longest history in the latest epoch.

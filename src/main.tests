@@ -3,6 +3,8 @@ import server/scenarios { CommandResult, run_command }
 
 pub const day: Str = embed "../workloads/day.txt"
 const storm: Str = embed "../workloads/storm.txt"
+const crash: Str = embed "../workloads/crash.txt"
+const readme: Str = embed "../README.md"
 
 with scenarios
 
@@ -75,6 +77,19 @@ test "a report shows a missing record and an overflow, and a comment may begin i
 
     """
   expect_report(input, stdout, "--requests")
+}
+
+fn as_code_block(text: Str) -> Text {
+  lines = text.lines().map(line => if line.is_empty() { "" } else { "    {line}" })
+  "\n\n{lines.join("\n")}\n\n"
+}
+
+test "README.md's first workload prints the report that it shows" {
+  with_tool(() => {
+    outcome = run_command("--requests", input: crash)
+    expect outcome.exit_code == 0 and readme.contains(as_code_block(crash))
+    expect readme.contains("this report:{as_code_block(outcome.stdout)}#")
+  })
 }
 
 test "the sample day goes through every mode and back" {
